@@ -1,0 +1,27 @@
+# Notes
+
+## Open questions
+SPEC.md is a short brief, so these were decided here. The owner may want otherwise.
+
+- **What if the kept items cost more than was paid?** Return one of three 160-yen rice balls that
+  were sold at three for 300, and the other two reprice to 320. The refund is then 0, and the
+  customer is never asked for more. A refund is never taken back either, so a series of returns can
+  give more than one return of the same items, though never more than was paid.
+- **What if the stated order isn't the cheapest?** The order wins. So a member offer or a coupon
+  that the chain lists before a better bundle can raise a total.
+- **Does a coupon stack with a bundle?** No. A coupon unlocks one bundle, which has its own place in
+  the stated order, and its items count toward no other.
+- **Does a return give a coupon back?** Only when the whole sale has come back. Until then the
+  coupon goes on applying to what's kept.
+- **Can points be spent?** Not here. The brief only speaks of adjusting them.
+- **What about consumption tax?** Prices include it, and a receipt doesn't break it out.
+
+## Rules that must always hold
+1. No item of mine counts toward two bundles, and none is left off or charged twice.
+2. The lines of my receipt add up to its total, in whole yen, and none is below zero.
+3. If I walk away without paying, I still have my coupons.
+4. A coupon gives its discount on one sale only.
+5. However I split my returns, I never get back more than I paid. If I return everything, I get all
+   of it.
+6. I keep just the points that the money I'm still out of pocket earns.
+7. A payment or refund that was confirmed is never lost, and trying again never records it twice.
