@@ -1,0 +1,9 @@
+// The names that appear in requests. Each kind has a type of its own, so that they can't be mixed
+// up.
+
+// A name is one word of a line, and never needs quoting.
+pub fn is_name(text: Str) -> Bool {
+  1 <= text.size <= 64 and text.bytes.all(c => c is 'a'..='z' | 'A'..='Z' | '0'..='9' | '-' | '_')
+}
+
+pub type Card = distinct Text where is_name(it)  // The number on a member's card.

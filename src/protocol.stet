@@ -1,0 +1,16 @@
+// Parses a line into a command. README.md describes the commands.
+import ./names { Card }
+import ./refusal { Refusal }
+
+pub type Command = enroll(Card)
+
+// Returns none if the line doesn't begin with a command's word.
+pub fn parse(line: [u8]) -> Command? {
+  match (try line.utf8()).words().list() {
+    ["ENROLL", card] => :enroll(parse_card(card))
+    ["ENROLL", ..] => fail Refusal.bad_arguments
+    else => none
+  }
+}
+
+fn parse_card(word: Str) -> Card { Card.of(word) else fail Refusal.bad_arguments }

@@ -1,0 +1,40 @@
+// The saved data, and the rules that every change to it has to follow.
+import server/marks
+import server/rules
+import server/saved_state
+import server/store
+import ./names { Card }
+import ./refusal { Refusal }
+
+data Member { points: Size = 0 }
+
+pub type State { members: store.Table<Card, Member, store.OnDisk> = store.Table() }
+
+pub State is store.Tables
+
+pub const database = saved_state.Database<State>.new()
+
+pub State is saved_state.Stored {
+  fn rules(_before: State, _after: State, edit _tx: saved_state.Tx) {}
+}
+
+pub fn State.enroll(edit self, card: Card) {
+  if @members.has(card) { fail Refusal.duplicate }
+  @members.insert(card, Member {})
+}
+
+// Runs `apply` on a draft of the State, and returns once its edits are on disk. A refusal discards
+// them.
+pub fn change(apply: pure fn(edit State) fails Refusal uses nothing allowing marks.Rows) {
+  // The store can't pass on a failure of our own type, so a refusal comes out as the result.
+  refusal: Refusal? = database.change(rules.no_caller(), (state, tx) => {
+    apply(edit state) catch reason {
+      tx.rollback()
+      return some(reason)
+    }
+
+    none
+  })
+
+  if refusal is some(reason) { fail reason }
+}
