@@ -6,6 +6,7 @@ import tasks
 import server/listener
 import server/saved_state
 import server/saved_state_disk
+import ./access { Access }
 import ./state { database }
 import ./talk
 
@@ -14,13 +15,13 @@ data Options is cli.Cli {
   data: cli.File?,      // the folder for members, coupons and sales (data by default)
 }
 
-fn serve(address: net.Address) {
+fn serve(address: net.Address, access: Access) {
   has_listened = listener.serve(
     address.host,
     address.port,
     talk.options,
     port => Console.line("listening on {address.line_with_port(port)}"),
-    connection => talk.handle_connection(edit connection),
+    connection => talk.handle_connection(edit connection, access),
     talk.send_goodbye,
   )
   if not has_listened { tasks.quit(1) }
@@ -29,8 +30,9 @@ fn serve(address: net.Address) {
 fn main() {
   system.private_file_modes()  // so that this machine's other users can't read what it saves
   options = cli.read<Options>("checkout")
+  access = Access.from_env()
   data: Path = options.data?.path() else "data"
   with saved_state.Store = saved_state_disk.open_in(database, data) {
-    database.upkeep().run(() => serve(options.listen))
+    database.upkeep().run(() => serve(options.listen, access))
   }
 }

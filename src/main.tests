@@ -3,42 +3,90 @@ import server/scenarios { checkpoint, power_loss, send_sigterm, start, write_byt
 
 with scenarios
 
+const clients = ["office", "east", "west"]
+
+fn token_of(client: Str) -> Text { "secret-token-of-{client}" }
+
+// Starts the server, and signs in the office and the registers east and west.
 fn with_server(scenario: fn()) {
-  scenarios.run(main, settings: ["--listen", "127.0.0.1:8090"], scenario)
+  settings: List<Text> = [
+    "--listen",
+    "127.0.0.1:8090",
+    "REGISTER_TOKENS=east:{token_of("east")},west:{token_of("west")}",
+    "OFFICE_TOKENS=office:{token_of("office")}",
+  ]
+  scenarios.run(main, settings: settings.map(it => it[..]), () => {
+    for client in clients { connect(client) }
+    scenario()
+  })
 }
 
-// Sends a request on the named connection, which stays open. Returns the reply, which is empty if
-// there wasn't one.
-fn send(connection: Str, request: Str) -> Text {
-  write_bytes(connection, "{request}\n", 10s).bytes().utf8_lossy().trim_end()
+fn connect(client: Str) {
+  stage = if client == "office" { "office" } else { "ready" }
+  expect send(client, "HELLO {token_of(client)}") == "OK {stage}"
 }
 
-test "a member is enrolled once, and stays so through a power failure" {
+fn reconnect(client: Str) {
+  scenarios.close(client)
+  connect(client)
+}
+
+fn cut_the_power() {
+  power_loss()
+  start([])
+  for client in clients { reconnect(client) }
+}
+
+// Sends a request on the client's connection. Returns the reply, which is empty if there wasn't
+// one.
+fn send(client: Str, request: Str) -> Text {
+  write_bytes(client, "{request}\n", 10s).bytes().utf8_lossy().trim_end()
+}
+
+// ## Connections
+
+test "nothing is run for a client that hasn't signed in" {
   with_server(() => {
-    expect send("office", "ENROLL hana") == "OK"
-    expect send("office", "ENROLL ha/na") == "ERR bad_arguments"
+    for first_line in ["ENROLL hana", "HELLO", "HELLO secret-token-of-nobody"] {
+      reply = write_bytes(first_line, "{first_line}\nENROLL hana\n", 1s)
+      expect reply.bytes() == "BYE not_signed_in\n"
+      expect reply.is_closed()
+    }
 
-    power_loss()
-    start([])
-    expect send("office-again", "ENROLL hana") == "ERR duplicate"
+    expect send("office", "ENROLL hana") == "OK office"
   })
 }
 
 test "a line that isn't a command closes the connection, and the lines after it aren't run" {
   with_server(() => {
-    reply = write_bytes("stranger", "EHLO\nENROLL hana\n", 1s)
+    reply = write_bytes("office", "EHLO\nENROLL hana\n", 1s)
     expect reply.bytes() == "BYE unknown_command\n"
     expect reply.is_closed()
-    expect send("office", "ENROLL hana") == "OK"
+
+    reconnect("office")
+    expect send("office", "ENROLL hana") == "OK office"
+    expect send("office", "ENROLL {"x".repeat(2_000)}") == "BYE line_too_long"
   })
 }
 
 test "a shutdown doesn't wait for an idle client" {
   with_server(() => {
-    expect send("office", "ENROLL hana") == "OK"
     since = checkpoint()
     send_sigterm()
     expect since.exit_codes() == [0]
     expect checkpoint().at - since.at < 1000
+  })
+}
+
+// ## Members
+
+test "only the office enrolls a member, who stays one through a power failure" {
+  with_server(() => {
+    expect send("east", "ENROLL hana") == "ERR ready out_of_turn"
+    expect send("office", "ENROLL hana") == "OK office"
+    expect send("office", "ENROLL ha/na") == "ERR office bad_arguments"
+
+    cut_the_power()
+    expect send("office", "ENROLL hana") == "ERR office duplicate"
   })
 }

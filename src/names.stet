@@ -7,3 +7,4 @@ pub fn is_name(text: Str) -> Bool {
 }
 
 pub type Card = distinct Text where is_name(it)  // The number on a member's card.
+pub type Register = distinct Text where is_name(it)

@@ -4,6 +4,12 @@ import ./refusal { Refusal }
 
 pub type Command = enroll(Card)
 
+// Returns the token from a connection's first line.
+pub fn parse_hello(line: [u8]) -> Text? {
+  ["HELLO", token] = (try line.utf8()).words().list() else return none
+  token
+}
+
 // Returns none if the line doesn't begin with a command's word.
 pub fn parse(line: [u8]) -> Command? {
   match (try line.utf8()).words().list() {

@@ -2,9 +2,10 @@
 import error
 import net
 import server/listener
+import ./access { Access }
+import ./dialogue { Stage }
 import ./protocol
 import ./refusal { Refusal }
-import ./state
 
 const max_line_size = 1_024
 
@@ -14,28 +15,41 @@ pub const options: listener.Options = listener.Options {
   shutdown_timeout: 4s,
 }
 
-pub fn handle_connection(edit connection: listener.Connection) {
+// Why the server is closing a connection.
+type Goodbye =
+  | not_signed_in    // The first line wasn't HELLO with a valid token.
+  | unknown_command  // The client may be speaking another protocol, so its later lines mustn't run.
+  | store_failed     // The request may or may not have been saved.
+
+pub fn handle_connection(edit connection: listener.Connection, access: Access) {
+  converse(edit connection, access) catch Goodbye(goodbye) {
+    connection.send("BYE {goodbye.name}\n")
+  }
+}
+
+fn converse(edit connection: listener.Connection, access: Access) {
+  token = protocol.parse_hello(next_line(edit connection)) else fail Goodbye.not_signed_in
+  caller = access.sign_in(connection.socket, token) else fail Goodbye.not_signed_in
+  var stage = dialogue.first_stage(caller)
+  connection.send("OK {stage.word()}\n")
   loop {
-    connection.mark_idle()  // A shutdown doesn't wait for a connection that is between requests.
-    line = connection.read_line(max_line_size)
-    reply = respond(line) catch goodbye { return connection.send("BYE {goodbye.name}\n") }
+    reply = respond(edit stage, next_line(edit connection))
     connection.send("{reply}\n")
   }
 }
 
-// Why the server is closing a connection.
-type Goodbye =
-  | unknown_command  // The client may be speaking another protocol, so its later lines mustn't run.
-  | store_failed     // The request may or may not have been saved.
+fn next_line(edit connection: listener.Connection) -> List<u8> {
+  connection.mark_idle()  // A shutdown doesn't wait for a connection that is between requests.
+  connection.read_line(max_line_size)
+}
 
-fn respond(line: [u8]) -> Text fails Goodbye {
-  {
-    :enroll(card) = protocol.parse(line) else fail Goodbye.unknown_command
-    state.change(saved => saved.enroll(card))
-    "OK"
+fn respond(edit stage: Stage, line: [u8]) -> Text fails Goodbye {
+  reply = {
+    command = protocol.parse(line) else fail Goodbye.unknown_command
+    dialogue.run(edit stage, command)
   } catch e {
     match e {
-      Refusal(reason) => "ERR {reason.name}"
+      Refusal(reason) => return "ERR {stage.word()} {reason.name}"
       Goodbye(goodbye) => fail goodbye
       error.Error(failure) => {
         Log.line("the store failed: {failure}")
@@ -43,6 +57,8 @@ fn respond(line: [u8]) -> Text fails Goodbye {
       }
     }
   }
+
+  reply.text(stage.word())
 }
 
 pub fn send_goodbye(socket: net.Conn, reason: listener.EndReason) {
