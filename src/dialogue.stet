@@ -1,5 +1,6 @@
 // The stages of one connection, and which commands lead from each to the next.
 import ./access { Caller }
+import ./catalog { Catalog }
 import ./names { Register }
 import ./protocol { Command }
 import ./refusal { Refusal }
@@ -25,17 +26,25 @@ pub fn Stage.word(self) -> Str {
   }
 }
 
-pub fn run(edit stage: Stage, command: Command) -> Reply {
+pub fn run(edit stage: Stage, catalog: Catalog, command: Command) -> Reply {
   match stage {
     :office => run_office(command)
-    :ready(_) => fail Refusal.out_of_turn
+    :ready(_) => run_ready(catalog, command)
   }
 }
 
 fn run_office(command: Command) -> Reply {
   match command {
     :enroll(card) => state.change(saved => saved.enroll(card))
+    else => fail Refusal.out_of_turn
   }
 
   Reply {}
+}
+
+fn run_ready(catalog: Catalog, command: Command) -> Reply {
+  match command {
+    :scan(sku) => reply.product(catalog.product(sku))  // With no basket open, it's a price check.
+    else => fail Refusal.out_of_turn
+  }
 }

@@ -1,5 +1,6 @@
 // These tests run the real main on a simulated network, disk and clock.
 import server/scenarios { checkpoint, power_loss, send_sigterm, start, write_bytes }
+import ./samples
 
 with scenarios
 
@@ -12,13 +13,20 @@ fn with_server(scenario: fn()) {
   settings: List<Text> = [
     "--listen",
     "127.0.0.1:8090",
+    "--catalog",
+    "catalog.json",
     "REGISTER_TOKENS=east:{token_of("east")},west:{token_of("west")}",
     "OFFICE_TOKENS=office:{token_of("office")}",
   ]
-  scenarios.run(main, settings: settings.map(it => it[..]), () => {
-    for client in clients { connect(client) }
-    scenario()
-  })
+  scenarios.run(
+    main,
+    settings: settings.map(it => it[..]),
+    files: [("catalog.json", samples.catalog_json)],
+    () => {
+      for client in clients { connect(client) }
+      scenario()
+    },
+  )
 }
 
 fn connect(client: Str) {
@@ -88,5 +96,14 @@ test "only the office enrolls a member, who stays one through a power failure" {
 
     cut_the_power()
     expect send("office", "ENROLL hana") == "ERR office duplicate"
+  })
+}
+
+// ## Scanning
+
+test "a scan with no basket open is a price check" {
+  with_server(() => {
+    expect send("east", "SCAN green-tea") == "OK ready price=140 name=緑茶 600ml"
+    expect send("east", "SCAN whale") == "ERR ready unknown_product"
   })
 }

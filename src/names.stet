@@ -8,3 +8,6 @@ pub fn is_name(text: Str) -> Bool {
 
 pub type Card = distinct Text where is_name(it)  // The number on a member's card.
 pub type Register = distinct Text where is_name(it)
+pub type Sku = distinct Text where is_name(it)  // A product's code, such as its barcode.
+pub type Tag = distinct Text where is_name(it)  // A kind of product, such as rice-ball.
+pub type OfferId = distinct Text where is_name(it)

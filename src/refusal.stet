@@ -3,3 +3,4 @@ pub type Refusal =
   | bad_arguments  // The command has the wrong number of arguments, or a malformed one.
   | out_of_turn    // The command isn't allowed at this stage, or from this kind of client.
   | duplicate      // That name or number has been used already.
+  | unknown_product

@@ -3,6 +3,7 @@ import error
 import net
 import server/listener
 import ./access { Access }
+import ./catalog { Catalog }
 import ./dialogue { Stage }
 import ./protocol
 import ./refusal { Refusal }
@@ -21,19 +22,19 @@ type Goodbye =
   | unknown_command  // The client may be speaking another protocol, so its later lines mustn't run.
   | store_failed     // The request may or may not have been saved.
 
-pub fn handle_connection(edit connection: listener.Connection, access: Access) {
-  converse(edit connection, access) catch Goodbye(goodbye) {
+pub fn handle_connection(edit connection: listener.Connection, access: Access, catalog: Catalog) {
+  converse(edit connection, access, catalog) catch Goodbye(goodbye) {
     connection.send("BYE {goodbye.name}\n")
   }
 }
 
-fn converse(edit connection: listener.Connection, access: Access) {
+fn converse(edit connection: listener.Connection, access: Access, catalog: Catalog) {
   token = protocol.parse_hello(next_line(edit connection)) else fail Goodbye.not_signed_in
   caller = access.sign_in(connection.socket, token) else fail Goodbye.not_signed_in
   var stage = dialogue.first_stage(caller)
   connection.send("OK {stage.word()}\n")
   loop {
-    reply = respond(edit stage, next_line(edit connection))
+    reply = respond(edit stage, catalog, next_line(edit connection))
     connection.send("{reply}\n")
   }
 }
@@ -43,10 +44,10 @@ fn next_line(edit connection: listener.Connection) -> List<u8> {
   connection.read_line(max_line_size)
 }
 
-fn respond(edit stage: Stage, line: [u8]) -> Text fails Goodbye {
+fn respond(edit stage: Stage, catalog: Catalog, line: [u8]) -> Text fails Goodbye {
   reply = {
     command = protocol.parse(line) else fail Goodbye.unknown_command
-    dialogue.run(edit stage, command)
+    dialogue.run(edit stage, catalog, command)
   } catch e {
     match e {
       Refusal(reason) => return "ERR {stage.word()} {reason.name}"

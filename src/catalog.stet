@@ -1,0 +1,76 @@
+// The chain's products and offers, which are read from a file at startup.
+import json { Json }
+import ./names { OfferId, Sku, Tag }
+import ./offers { Count, Item, Offer, Price }
+import ./refusal { Refusal }
+
+// A name is sent at the end of a line, so it may have spaces but no line breaks.
+type ProductName = Text where is_printable(it), "must be one line of text"
+
+fn is_printable(text: Str) -> Bool {
+  not text.is_blank() and not text.char_list().any(c => c.is_unsafe_to_print())
+}
+
+pub data Product is Json { sku: Sku, name: ProductName, price: Price, tags: List<Tag> = [] }
+
+pub fn Product.item(self) -> Item { Item { sku: @sku, price: @price, tags: @tags } }
+
+pub data CatalogFile is Json { yen_per_point: Count, products: List<Product>, offers: List<Offer> }
+
+pub type Catalog {
+  pub readonly yen_per_point: Count,
+  products: Map<Sku, Product>,
+  offers: List<Offer>,  // In the order that they apply.
+}
+
+pub type Mistake =
+  | repeated_product(Sku)
+  | repeated_offer(OfferId)
+  | unused_tag(OfferId, Tag)
+  | overlapping_slots(OfferId, Sku)
+
+pub Mistake is Shown {
+  fn text(self) -> Text {
+    match self {
+      :repeated_product(sku) => "the product {sku} is listed twice"
+      :repeated_offer(offer) => "the offer {offer} is listed twice"
+      :unused_tag(offer, tag) => "the offer {offer} needs the tag {tag}, which no product has"
+      :overlapping_slots(offer, sku) => "the product {sku} fits two slots of the offer {offer}"
+    }
+  }
+}
+
+pub fn Catalog.new(file: CatalogFile) -> Catalog {
+  var products = Map<Sku, Product>(), offer_ids = Set<OfferId>()
+  for product in file.products {
+    if products.has(product.sku) { fail Mistake.repeated_product(product.sku) }
+    products[product.sku] = product
+  }
+
+  for offer in file.offers {
+    if not offer_ids.add(offer.id) { fail Mistake.repeated_offer(offer.id) }
+    check_slots(offer, file.products)
+  }
+
+  Catalog { yen_per_point: file.yen_per_point, products, offers: file.offers }
+}
+
+// Pricing fills one slot at a time. If a product fit two of them, the first could take the only
+// item that the second can use, and the customer would miss a bundle.
+fn check_slots(offer: Offer, products: [Product]) {
+  for slot in offer.slots {
+    if not products.any(product => product.tags.has(slot.tag)) {
+      fail Mistake.unused_tag(offer.id, slot.tag)
+    }
+  }
+
+  for product in products {
+    if offer.slots.count(slot => product.tags.has(slot.tag)) > 1 {
+      fail Mistake.overlapping_slots(offer.id, product.sku)
+    }
+  }
+}
+
+pub fn Catalog.product(self, sku: Sku) -> Product {
+  @products.get(sku) else fail Refusal.unknown_product
+}
