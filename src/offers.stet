@@ -24,3 +24,21 @@ pub type Audience is Json =
 
 pub data Offer is Json { id: OfferId, audience: Audience, slots: List<Slot>, reward: Reward }
   where not slots.is_empty(), "needs at least one slot"
+
+// What these items cost with no offers.
+pub fn shelf_total(items: [Item]) -> Yen {
+  claim result == items.sum(item => item.price)
+
+  items.sum(item => item.price)
+}
+
+// What a bundle saves on items that would otherwise cost `shelf`.
+pub fn Reward.saving(self, shelf: Yen) -> Yen {
+  // An offer never makes its items dearer, and never pays the customer to take them.
+  claim 0 <= result <= shelf
+
+  match self {
+    :price(price) => max(shelf - price, 0)
+    :off(amount) => min(amount, shelf)
+  }
+}
