@@ -1,7 +1,8 @@
 // The chain's products and offers, which are read from a file at startup.
 import json { Json }
-import ./names { OfferId, Sku, Tag }
+import ./names { Code, OfferId, Sku, Tag }
 import ./offers { Count, Item, Offer, Price }
+import ./pricing { Deal }
 import ./refusal { Refusal }
 
 // A name is sent at the end of a line, so it may have spaces but no line breaks.
@@ -73,4 +74,25 @@ fn check_slots(offer: Offer, products: [Product]) {
 
 pub fn Catalog.product(self, sku: Sku) -> Product {
   @products.get(sku) else fail Refusal.unknown_product
+}
+
+pub data Coupon { code: Code, offer: OfferId }
+
+// Returns what this customer is entitled to, in the chain's order. A sale keeps its deals for later
+// returns, so those that have nothing to do with its items are left out.
+pub fn Catalog.deals(self, items: [Item], is_member: Bool, coupons: [Coupon]) -> List<Deal> {
+  tags = Set.of(items.flat_map(item => item.tags))
+  var deals = List<Deal>()
+  for offer in @offers {
+    if not offer.slots.all(slot => tags.has(slot.tag)) { continue }
+    match offer.audience {
+      :everyone => deals.push(Deal { offer })
+      :members => if is_member { deals.push(Deal { offer }) }
+      :coupon => for coupon in coupons {
+        if coupon.offer == offer.id { deals.push(Deal { offer, coupon: coupon.code }) }
+      }
+    }
+  }
+
+  deals
 }

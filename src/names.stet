@@ -11,3 +11,4 @@ pub type Register = distinct Text where is_name(it)
 pub type Sku = distinct Text where is_name(it)  // A product's code, such as its barcode.
 pub type Tag = distinct Text where is_name(it)  // A kind of product, such as rice-ball.
 pub type OfferId = distinct Text where is_name(it)
+pub type Code = distinct Text where is_name(it)  // The code on one coupon.
