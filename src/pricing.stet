@@ -15,6 +15,10 @@ pub type Bill {
   pub readonly singles: List<Item>,  // The items that are in no bundle, at their shelf prices.
   pub readonly total: Yen,
 }
+  // **Lines add up.** The total is exactly the sum of the lines.
+  claim @total
+    == @bundles.sum(bundle => bundle.lines.sum(line => line.item.price - line.discount))
+      + @singles.sum(item => item.price)
 
 pub fn Bill.items(self) -> List<Item> {
   @bundles.flat_map(bundle => bundle.lines.map(line => line.item)) + @singles
@@ -24,9 +28,33 @@ pub fn Bill.coupons(self) -> List<Code> { @bundles.filter_map(bundle => bundle.c
 
 // Applies the deals in order, each to the items that the ones before it have left.
 pub fn price(items: [Item], deals: [Deal]) -> Bill {
+  // **No item counts twice.** Each item is on just one line, in one bundle or by itself.
+  claim every item: Item {
+    result.bundles.sum(bundle => copies_in_bundle(bundle, item)) + copies(result.singles, item)
+      == copies(items, item)
+  }
+
+  // Every bundle is one that the customer was entitled to, with that offer's saving.
+  claim every bundle in result.bundles {
+    any deal in deals { is_earned(bundle, deal) }
+  }
+
+  claim result.total <= items.sum(item => item.price)
+
   var pool = copy items, bundles = List<Bundle>(), total = shelf_total(items)
   for deal in deals {
-    while take_bundle(edit pool, deal) is some(bundle) {
+    invariant is_accounted_for(items, bundles, pool, total)
+    invariant every made in bundles {
+      any each in deals { is_earned(made, each) }
+    }
+
+    loop {
+      invariant is_accounted_for(items, bundles, pool, total)
+      invariant every made in bundles {
+        any each in deals { is_earned(made, each) }
+      }
+
+      bundle = take_bundle(edit pool, deal) else break
       total -= bundle.saving()
       bundles.push(bundle)
       if deal.coupon is not none { break }
@@ -40,6 +68,16 @@ pub fn price(items: [Item], deals: [Deal]) -> Bill {
 // Moves one bundle's items out of the pool. If the pool can't fill the bundle, or it would save
 // nothing, the items stay for later deals.
 fn take_bundle(edit pool: List<Item>, deal: Deal) -> Bundle? {
+  claim if result is some(bundle) {
+    is_earned(bundle, deal)
+      and value(pool) + bundle.lines.sum(line => line.item.price) == value(old pool)
+      and every item: Item {
+        copies(pool, item) + copies_in_bundle(bundle, item) == copies(old pool, item)
+      }
+  } else {
+    is_permutation(pool, old pool)
+  }
+
   var picked = List<Item>()
   if fill_slots(edit pool, edit picked, deal.offer.slots) {
     saving = deal.offer.reward.saving(shelf_total(picked))
@@ -54,6 +92,15 @@ fn take_bundle(edit pool: List<Item>, deal: Deal) -> Bundle? {
 
 // Returns false if the pool runs out partway.
 fn fill_slots(edit pool: List<Item>, edit picked: List<Item>, slots: [Slot]) -> Bool {
+  claim is_permutation(pool + picked, old pool + old picked)
+  claim if result {
+    picked.size == old picked.size + slots.sum(slot => slot.count)
+  }
+
+  claim if old picked.is_empty() {
+    every item in picked { fits_a_slot(item, slots) }
+  }
+
   for slot in slots {
     for _ in 0..slot.count {
       at = find_dearest(pool, slot.tag) else return false
@@ -69,4 +116,45 @@ fn fill_slots(edit pool: List<Item>, edit picked: List<Item>, slots: [Slot]) -> 
 fn find_dearest(pool: [Item], tag: Tag) -> Size? {
   at = try pool.find_min_by(item => (not item.tags.has(tag), -item.price, item.sku))
   if pool[at].tags.has(tag) { at } else { none }
+}
+
+// ## Terms for the claims
+
+spec fn value(items: [Item]) -> Int { items.sum(item => item.price) }
+
+pub spec fn copies(items: [Item], wanted: Item) -> Int { items.count(item => item == wanted) }
+
+pub spec fn copies_in_bundle(bundle: Bundle, wanted: Item) -> Int {
+  bundle.lines.count(line => line.item == wanted)
+}
+
+spec fn fits_a_slot(item: Item, slots: [Slot]) -> Bool {
+  any slot in slots { item.tags.has(slot.tag) }
+}
+
+pub spec fn is_earned(bundle: Bundle, deal: Deal) -> Bool {
+  shelf = bundle.lines.sum(line => line.item.price)
+  saving = bundle.lines.sum(line => line.discount)
+  gives_reward = match deal.offer.reward {
+    :price(together) => shelf - saving == together
+    :off(amount) => saving == min(amount, shelf)
+  }
+
+  bundle.offer == deal.offer.id
+    and bundle.coupon == deal.coupon
+    and bundle.lines.size == deal.offer.slots.sum(slot => slot.count)
+    and every line in bundle.lines { fits_a_slot(line.item, deal.offer.slots) }
+    and saving > 0
+    and gives_reward
+}
+
+spec fn is_accounted_for(items: [Item], bundles: [Bundle], pool: [Item], total: Int) -> Bool {
+  total <= value(items)
+    and total
+      == bundles.sum(bundle => bundle.lines.sum(line => line.item.price - line.discount))
+        + value(pool)
+    and every item: Item {
+      bundles.sum(bundle => copies_in_bundle(bundle, item)) + copies(pool, item)
+        == copies(items, item)
+    }
 }
