@@ -51,6 +51,20 @@ fn send(client: Str, request: Str) -> Text {
   write_bytes(client, "{request}\n", 10s).bytes().utf8_lossy().trim_end()
 }
 
+// Sends requests that are separated by commas, and returns the last one's reply. The others have to
+// be accepted.
+fn send_all(client: Str, requests: Str) -> Text {
+  var reply = "OK"
+  for request in requests.split_text(", ") {
+    expect last_line(reply).starts_with("OK")
+    reply = send(client, request)
+  }
+
+  reply
+}
+
+fn last_line(reply: Str) -> Text { reply.lines().last() else "" }
+
 // ## Connections
 
 test "nothing is run for a client that hasn't signed in" {
@@ -105,5 +119,37 @@ test "a scan with no basket open is a price check" {
   with_server(() => {
     expect send("east", "SCAN green-tea") == "OK ready price=140 name=緑茶 600ml"
     expect send("east", "SCAN whale") == "ERR ready unknown_product"
+  })
+}
+
+test "a total lists each bundle and line, and freezes scanning" {
+  with_server(() => {
+    expect send("east", "OPEN 1") == "OK scanning"
+    expect send("east", "SCAN bag") == "OK scanning price=3 name=レジ袋"
+    expect send_all("east", "SCAN pudding, SCAN green-tea, TOTAL") == """
+      BUNDLE 1 offer=tea-time saving=30
+      LINE green-tea price=140 discount=11 net=129 bundle=1
+      LINE pudding price=220 discount=19 net=201 bundle=1
+      LINE bag price=3 discount=0 net=3
+      OK paying total=333
+      """
+
+    for request in ["SCAN tuna", "VOID bag", "OPEN 2", "TOTAL"] {
+      expect send("east", request) == "ERR paying out_of_turn"
+    }
+
+    expect send("east", "CANCEL") == "OK ready"
+  })
+}
+
+test "a void takes out one item, and a refused request leaves the basket as it was" {
+  with_server(() => {
+    expect send_all("east", "OPEN 1, TOTAL") == "ERR scanning nothing_scanned"
+    expect send_all("east", "SCAN tuna, SCAN tuna, VOID tuna") == "OK scanning"
+    expect send("east", "VOID plum") == "ERR scanning not_scanned"
+    expect send("east", "SCAN whale") == "ERR scanning unknown_product"
+    expect send("east", "SCAN tuna tuna") == "ERR scanning bad_arguments"
+    expect send("east", "OPEN 2") == "ERR scanning out_of_turn"
+    expect last_line(send("east", "TOTAL")) == "OK paying total=150"
   })
 }

@@ -12,3 +12,14 @@ pub type Sku = distinct Text where is_name(it)  // A product's code, such as its
 pub type Tag = distinct Text where is_name(it)  // A kind of product, such as rice-ball.
 pub type OfferId = distinct Text where is_name(it)
 pub type Code = distinct Text where is_name(it)  // The code on one coupon.
+
+// A register numbers its own sales and returns. That way it can ask about one whose reply it never
+// got, and sending one again can't record it twice.
+pub type Number = distinct Text where is_name(it)
+pub data TransactionId { register: Register, number: Number }
+
+pub TransactionId is Ordered
+
+pub TransactionId is Shown {
+  fn text(self) -> Text { "{@register}/{@number}" }
+}

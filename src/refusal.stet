@@ -4,3 +4,6 @@ pub type Refusal =
   | out_of_turn    // The command isn't allowed at this stage, or from this kind of client.
   | duplicate      // That name or number has been used already.
   | unknown_product
+  | basket_full
+  | not_scanned  // There's no such item to void.
+  | nothing_scanned

@@ -1,5 +1,7 @@
 // What the server says to a request that it accepts.
 import ./catalog { Product }
+import ./lines { Line }
+import ./pricing { Bill }
 
 // Each row is a line of its own, and the fields go on the closing OK line.
 pub data Reply { rows: List<Text> = [], fields: List<Text> = [] }
@@ -17,4 +19,26 @@ pub fn Reply.text(self, stage: Str) -> Text {
 // The name comes last, because it may have spaces.
 pub fn product(found: Product) -> Reply {
   Reply { fields: ["price={found.price}", "name={found.name}"] }
+}
+
+pub fn total(bill: Bill) -> Reply {
+  Reply { rows: bill_rows(bill), fields: ["total={bill.total}"] }
+}
+
+fn bill_rows(bill: Bill) -> List<Text> {
+  var rows = List<Text>()
+  for index, bundle in bill.bundles {
+    number = index + 1
+    coupon = if bundle.coupon is some(code) { " coupon={code}" } else { "" }
+    rows.push("BUNDLE {number} offer={bundle.offer} saving={bundle.saving()}{coupon}")
+    for line in bundle.lines { rows.push("{line_row(line)} bundle={number}") }
+  }
+
+  for item in bill.singles { rows.push(line_row(Line { item, discount: 0 })) }
+
+  rows
+}
+
+fn line_row(line: Line) -> Text {
+  "LINE {line.item.sku} price={line.item.price} discount={line.discount} net={line.net()}"
 }

@@ -1,0 +1,28 @@
+// A basket that's being scanned. It belongs to its connection and is never saved, so abandoning it
+// leaves no trace.
+import ./catalog { Catalog }
+import ./names { Sku, TransactionId }
+import ./offers { Item }
+import ./pricing { Bill }
+import ./refusal { Refusal }
+
+const max_items = 1_000
+
+pub type Basket { pub readonly id: TransactionId, items: List<Item> = [] }
+
+pub fn Basket.new(id: TransactionId) -> Basket { Basket { id } }
+
+pub fn Basket.add(edit self, item: Item) {
+  if @items.size >= max_items { fail Refusal.basket_full }
+  @items.push(item)
+}
+
+pub fn Basket.void(edit self, sku: Sku) {
+  at = @items.find_where(item => item.sku == sku) else fail Refusal.not_scanned
+  _ = @items.remove(at)
+}
+
+pub fn Basket.total(self, catalog: Catalog) -> Bill {
+  if @items.is_empty() { fail Refusal.nothing_scanned }
+  pricing.price(@items, catalog.deals(@items, false, []))
+}
