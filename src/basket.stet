@@ -3,8 +3,8 @@
 import ./catalog { Catalog }
 import ./names { Sku, TransactionId }
 import ./offers { Item }
-import ./pricing { Bill }
 import ./refusal { Refusal }
+import ./sales { Sale }
 
 const max_items = 1_000
 
@@ -22,7 +22,7 @@ pub fn Basket.void(edit self, sku: Sku) {
   _ = @items.remove(at)
 }
 
-pub fn Basket.total(self, catalog: Catalog) -> Bill {
+pub fn Basket.total(self, catalog: Catalog) -> Sale {
   if @items.is_empty() { fail Refusal.nothing_scanned }
-  pricing.price(@items, catalog.deals(@items, false, []))
+  Sale(@items, catalog.deals(@items, false, []))
 }

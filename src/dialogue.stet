@@ -3,17 +3,17 @@ import ./access { Caller }
 import ./basket { Basket }
 import ./catalog { Catalog }
 import ./names { Register, TransactionId }
-import ./pricing { Bill }
 import ./protocol { Command }
 import ./refusal { Refusal }
 import ./reply { Reply }
+import ./sales { Sale }
 import ./state
 
 pub type Stage =
   | office
   | ready(Register)  // The register is between customers.
   | scanning(Basket)
-  | paying(TransactionId, Bill)  // The total has been given, so the basket is frozen.
+  | paying(TransactionId, Sale)  // The total has been given, so the basket is frozen.
 
 pub fn first_stage(caller: Caller) -> Stage {
   match caller {
@@ -40,7 +40,7 @@ pub fn run(edit stage: Stage, catalog: Catalog, command: Command) -> Reply {
     :office => run_office(command)
     :ready(register) => run_ready(register, catalog, command)
     :scanning(basket) => run_scanning(edit basket, catalog, command)
-    :paying(id, _) => run_paying(id, command)
+    :paying(id, sale) => run_paying(id, sale, command)
   }
 
   if step.next is some(next) { stage = next }
@@ -49,17 +49,30 @@ pub fn run(edit stage: Stage, catalog: Catalog, command: Command) -> Reply {
 
 fn run_office(command: Command) -> Step {
   match command {
-    :enroll(card) => state.change(saved => saved.enroll(card))
-    else => fail Refusal.out_of_turn
+    :enroll(card) => {
+      state.change(saved => saved.enroll(card))
+      Step {}
+    }
+    else => run_query(command)
   }
-
-  Step {}
 }
 
 fn run_ready(register: Register, catalog: Catalog, command: Command) -> Step {
   match command {
     :scan(sku) => Step { reply: reply.product(catalog.product(sku)) }  // Just a price check.
-    :open(number) => Step { next: :scanning(Basket(TransactionId { register, number })) }
+    :open(number) => {
+      id = TransactionId { register, number }
+      state.look_up(saved => saved.check_new_sale(id))
+      Step { next: :scanning(Basket(id)) }
+    }
+    else => run_query(command)
+  }
+}
+
+// The office can ask these, and so can a register between customers.
+fn run_query(command: Command) -> Step {
+  match command {
+    :receipt(id) => Step { reply: reply.receipt(state.look_up(saved => saved.sale(id))) }
     else => fail Refusal.out_of_turn
   }
 }
@@ -76,16 +89,21 @@ fn run_scanning(edit basket: Basket, catalog: Catalog, command: Command) -> Step
       Step {}
     }
     :total => {
-      bill = basket.total(catalog)
-      Step { reply: reply.total(bill), next: :paying(basket.id, bill) }
+      sale = basket.total(catalog)
+      Step { reply: reply.total(sale), next: :paying(basket.id, sale) }
     }
     :cancel => Step { next: :ready(basket.id.register) }
     else => fail Refusal.out_of_turn
   }
 }
 
-fn run_paying(id: TransactionId, command: Command) -> Step {
+fn run_paying(id: TransactionId, sale: Sale, command: Command) -> Step {
   match command {
+    :pay(tendered) => {
+      change = sale.change_from(tendered)
+      state.change(saved => saved.record_sale(id, sale))
+      Step { reply: reply.paid(id, change), next: :ready(id.register) }
+    }
     :cancel => Step { next: :ready(id.register) }
     else => fail Refusal.out_of_turn
   }

@@ -1,5 +1,6 @@
 // These tests run the real main on a simulated network, disk and clock.
-import server/scenarios { checkpoint, power_loss, send_sigterm, start, write_bytes }
+import tasks
+import server/scenarios { checkpoint, power_loss, send_sigterm, set_disk_fault, start, write_bytes }
 import ./samples
 
 with scenarios
@@ -151,5 +152,54 @@ test "a void takes out one item, and a refused request leaves the basket as it w
     expect send("east", "SCAN tuna tuna") == "ERR scanning bad_arguments"
     expect send("east", "OPEN 2") == "ERR scanning out_of_turn"
     expect last_line(send("east", "TOTAL")) == "OK paying total=150"
+  })
+}
+
+// ## Paying
+
+test "a payment gives change, and its receipt survives a power failure" {
+  with_server(() => {
+    expect send_all("east", "OPEN 1, SCAN tuna, PAY 150") == "ERR scanning out_of_turn"
+    expect send_all("east", "TOTAL, PAY 149") == "ERR paying not_enough"
+    for amount in ["-150", "150.0", "99999999999999999999"] {
+      expect send("east", "PAY {amount}") == "ERR paying bad_arguments"
+    }
+
+    expect send("west", "RECEIPT east/1") == "ERR ready unknown_receipt"
+    expect send("east", "PAY 1000") == "OK ready receipt=east/1 change=850"
+
+    cut_the_power()
+    expect send("west", "RECEIPT east/1") == """
+      LINE tuna price=150 discount=0 net=150
+      OK ready total=150
+      """
+  })
+}
+
+test "a register's number is used up by a payment, and by nothing else" {
+  with_server(() => {
+    expect send_all("east", "OPEN 1, SCAN tuna, TOTAL, CANCEL") == "OK ready"
+    expect send_all("east", "OPEN 1, SCAN bag, TOTAL, PAY 3").starts_with("OK ready")
+    expect send("east", "OPEN 1") == "ERR ready duplicate"
+    expect send("west", "OPEN 1") == "OK scanning"
+  })
+}
+
+test "when a register pays for one sale on two connections at once, it's recorded once" {
+  with_server(() => {
+    expect send("east-again", "HELLO {token_of("east")}") == "OK ready"
+    for client in ["east", "east-again"] { _ = send_all(client, "OPEN 1, SCAN bag, TOTAL") }
+
+    replies = simulate(only: [], () => tasks.map(["east", "east-again"], it => send(it, "PAY 3")))
+    expect replies.sorted() == ["ERR paying duplicate", "OK ready receipt=east/1 change=0"]
+  })
+}
+
+test "a payment that can't be saved isn't confirmed" {
+  with_server(() => {
+    _ = send_all("east", "OPEN 1, SCAN bag, TOTAL")
+    set_disk_fault(:full)
+    expect send("east", "PAY 3") == "BYE store_failed"
+    expect send("west", "RECEIPT east/1") == "ERR ready unknown_receipt"
   })
 }

@@ -20,6 +20,4 @@ pub data TransactionId { register: Register, number: Number }
 
 pub TransactionId is Ordered
 
-pub TransactionId is Shown {
-  fn text(self) -> Text { "{@register}/{@number}" }
-}
+pub fn TransactionId.text(self) -> Text { "{@register}/{@number}" }

@@ -1,4 +1,5 @@
 // Prices a basket. Sales and returns both come here, so they can't disagree.
+import server/store
 import ./lines { Line, spread }
 import ./names { Code, OfferId, Tag }
 import ./offers { Item, Offer, shelf_total, Slot, Yen }
@@ -19,6 +20,8 @@ pub type Bill {
   claim @total
     == @bundles.sum(bundle => bundle.lines.sum(line => line.item.price - line.discount))
       + @singles.sum(item => item.price)
+
+pub Bill is store.Row
 
 pub fn Bill.items(self) -> List<Item> {
   @bundles.flat_map(bundle => bundle.lines.map(line => line.item)) + @singles

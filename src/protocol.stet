@@ -1,8 +1,17 @@
 // Parses a line into a command. README.md describes the commands.
-import ./names { Card, is_name, Number, Sku }
+import ./names { Card, is_name, Number, Register, Sku, TransactionId }
+import ./offers { Yen }
 import ./refusal { Refusal }
 
-pub type Command = enroll(Card) | open(Number) | scan(Sku) | void(Sku) | total | cancel
+pub type Command =
+  | enroll(Card)
+  | open(Number)
+  | scan(Sku)
+  | void(Sku)
+  | total
+  | pay(tendered: Yen)
+  | cancel
+  | receipt(TransactionId)
 
 // Returns the token from a connection's first line.
 pub fn parse_hello(line: [u8]) -> Text? {
@@ -18,16 +27,28 @@ pub fn parse(line: [u8]) -> Command? {
     ["SCAN", sku] => :scan(Sku(parse_name(sku)))
     ["VOID", sku] => :void(Sku(parse_name(sku)))
     ["TOTAL"] => :total
+    ["PAY", tendered] => :pay(parse_yen(tendered))
     ["CANCEL"] => :cancel
+    ["RECEIPT", id] => :receipt(parse_id(id))
     [word, ..] if is_command(word) => fail Refusal.bad_arguments
     else => none
   }
 }
 
 fn is_command(word: Str) -> Bool {
-  word is "ENROLL" | "OPEN" | "SCAN" | "VOID" | "TOTAL" | "CANCEL"
+  word is "ENROLL" | "OPEN" | "SCAN" | "VOID" | "TOTAL" | "PAY" | "CANCEL" | "RECEIPT"
 }
 
 fn parse_name(word: Str) -> Text {
   if is_name(word) { word } else { fail Refusal.bad_arguments }
+}
+
+fn parse_yen(word: Str) -> Yen {
+  number = word.parse_digits(10) else fail Refusal.bad_arguments
+  Yen.of(number) else fail Refusal.bad_arguments
+}
+
+fn parse_id(word: Str) -> TransactionId {
+  [register, number] = word.split('/').list() else fail Refusal.bad_arguments
+  TransactionId { register: Register(parse_name(register)), number: Number(parse_name(number)) }
 }

@@ -7,3 +7,5 @@ pub type Refusal =
   | basket_full
   | not_scanned  // There's no such item to void.
   | nothing_scanned
+  | not_enough  // The payment is less than the total.
+  | unknown_receipt

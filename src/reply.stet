@@ -1,7 +1,10 @@
 // What the server says to a request that it accepts.
 import ./catalog { Product }
 import ./lines { Line }
+import ./names { TransactionId }
+import ./offers { Yen }
 import ./pricing { Bill }
+import ./sales { Sale }
 
 // Each row is a line of its own, and the fields go on the closing OK line.
 pub data Reply { rows: List<Text> = [], fields: List<Text> = [] }
@@ -21,9 +24,15 @@ pub fn product(found: Product) -> Reply {
   Reply { fields: ["price={found.price}", "name={found.name}"] }
 }
 
-pub fn total(bill: Bill) -> Reply {
-  Reply { rows: bill_rows(bill), fields: ["total={bill.total}"] }
+pub fn total(sale: Sale) -> Reply {
+  Reply { rows: bill_rows(sale.bill), fields: ["total={sale.bill.total}"] }
 }
+
+pub fn paid(id: TransactionId, change: Yen) -> Reply {
+  Reply { fields: ["receipt={id.text()}", "change={change}"] }
+}
+
+pub fn receipt(sale: Sale) -> Reply { total(sale) }
 
 fn bill_rows(bill: Bill) -> List<Text> {
   var rows = List<Text>()
