@@ -1,14 +1,14 @@
 // A basket that's being scanned. It belongs to its connection and is never saved, so abandoning it
 // leaves no trace.
 import ./catalog { Catalog }
-import ./names { Sku, TransactionId }
+import ./names { Card, Sku, TransactionId }
 import ./offers { Item }
 import ./refusal { Refusal }
 import ./sales { Sale }
 
 const max_items = 1_000
 
-pub type Basket { pub readonly id: TransactionId, items: List<Item> = [] }
+pub type Basket { pub readonly id: TransactionId, items: List<Item> = [], member: Card? = none }
 
 pub fn Basket.new(id: TransactionId) -> Basket { Basket { id } }
 
@@ -22,7 +22,13 @@ pub fn Basket.void(edit self, sku: Sku) {
   _ = @items.remove(at)
 }
 
+pub fn Basket.set_member(edit self, card: Card) {
+  if @member is not none { fail Refusal.has_member }
+  @member = card
+}
+
 pub fn Basket.total(self, catalog: Catalog) -> Sale {
   if @items.is_empty() { fail Refusal.nothing_scanned }
-  Sale(@items, catalog.deals(@items, false, []))
+  deals = catalog.deals(@items, @member is not none, [])
+  Sale(@items, deals, @member, catalog.yen_per_point)
 }

@@ -73,6 +73,7 @@ fn run_ready(register: Register, catalog: Catalog, command: Command) -> Step {
 fn run_query(command: Command) -> Step {
   match command {
     :receipt(id) => Step { reply: reply.receipt(state.look_up(saved => saved.sale(id))) }
+    :points(card) => Step { reply: reply.balance(state.look_up(saved => saved.points(card))) }
     else => fail Refusal.out_of_turn
   }
 }
@@ -87,6 +88,11 @@ fn run_scanning(edit basket: Basket, catalog: Catalog, command: Command) -> Step
     :void(sku) => {
       basket.void(sku)
       Step {}
+    }
+    :member(card) => {
+      points = state.look_up(saved => saved.points(card))
+      basket.set_member(card)
+      Step { reply: reply.balance(points) }
     }
     :total => {
       sale = basket.total(catalog)

@@ -132,7 +132,7 @@ test "a total lists each bundle and line, and freezes scanning" {
       LINE green-tea price=140 discount=11 net=129 bundle=1
       LINE pudding price=220 discount=19 net=201 bundle=1
       LINE bag price=3 discount=0 net=3
-      OK paying total=333
+      OK paying total=333 points=0
       """
 
     for request in ["SCAN tuna", "VOID bag", "OPEN 2", "TOTAL"] {
@@ -151,7 +151,7 @@ test "a void takes out one item, and a refused request leaves the basket as it w
     expect send("east", "SCAN whale") == "ERR scanning unknown_product"
     expect send("east", "SCAN tuna tuna") == "ERR scanning bad_arguments"
     expect send("east", "OPEN 2") == "ERR scanning out_of_turn"
-    expect last_line(send("east", "TOTAL")) == "OK paying total=150"
+    expect last_line(send("east", "TOTAL")) == "OK paying total=150 points=0"
   })
 }
 
@@ -171,7 +171,7 @@ test "a payment gives change, and its receipt survives a power failure" {
     cut_the_power()
     expect send("west", "RECEIPT east/1") == """
       LINE tuna price=150 discount=0 net=150
-      OK ready total=150
+      OK ready total=150 points=0
       """
   })
 }
@@ -201,5 +201,22 @@ test "a payment that can't be saved isn't confirmed" {
     set_disk_fault(:full)
     expect send("east", "PAY 3") == "BYE store_failed"
     expect send("west", "RECEIPT east/1") == "ERR ready unknown_receipt"
+  })
+}
+
+// ## Points
+
+test "a member gets member offers, and points once the sale is paid" {
+  with_server(() => {
+    expect send("office", "ENROLL hana") == "OK office"
+    expect send_all("east", "OPEN 1, SCAN salmon, MEMBER ken") == "ERR scanning unknown_member"
+    expect send("east", "MEMBER hana") == "OK scanning balance=0"
+    expect send("east", "MEMBER hana") == "ERR scanning has_member"
+    expect last_line(send_all("east", "SCAN tuna, SCAN green-tea, TOTAL"))
+      == "OK paying total=390 points=3"
+    expect send("office", "POINTS hana") == "OK office balance=0"
+
+    expect send_all("east", "PAY 390, POINTS hana") == "OK ready balance=3"
+    expect send("east", "POINTS ken") == "ERR ready unknown_member"
   })
 }

@@ -8,10 +8,12 @@ pub type Command =
   | open(Number)
   | scan(Sku)
   | void(Sku)
+  | member(Card)
   | total
   | pay(tendered: Yen)
   | cancel
   | receipt(TransactionId)
+  | points(Card)
 
 // Returns the token from a connection's first line.
 pub fn parse_hello(line: [u8]) -> Text? {
@@ -26,17 +28,20 @@ pub fn parse(line: [u8]) -> Command? {
     ["OPEN", number] => :open(Number(parse_name(number)))
     ["SCAN", sku] => :scan(Sku(parse_name(sku)))
     ["VOID", sku] => :void(Sku(parse_name(sku)))
+    ["MEMBER", card] => :member(Card(parse_name(card)))
     ["TOTAL"] => :total
     ["PAY", tendered] => :pay(parse_yen(tendered))
     ["CANCEL"] => :cancel
     ["RECEIPT", id] => :receipt(parse_id(id))
+    ["POINTS", card] => :points(Card(parse_name(card)))
     [word, ..] if is_command(word) => fail Refusal.bad_arguments
     else => none
   }
 }
 
 fn is_command(word: Str) -> Bool {
-  word is "ENROLL" | "OPEN" | "SCAN" | "VOID" | "TOTAL" | "PAY" | "CANCEL" | "RECEIPT"
+  word is "ENROLL" | "OPEN" | "SCAN" | "VOID" | "MEMBER" | "TOTAL" | "PAY" | "CANCEL" | "RECEIPT"
+    | "POINTS"
 }
 
 fn parse_name(word: Str) -> Text {

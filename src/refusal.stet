@@ -9,3 +9,5 @@ pub type Refusal =
   | nothing_scanned
   | not_enough  // The payment is less than the total.
   | unknown_receipt
+  | unknown_member
+  | has_member  // The basket has a member already.

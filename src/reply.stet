@@ -24,8 +24,13 @@ pub fn product(found: Product) -> Reply {
   Reply { fields: ["price={found.price}", "name={found.name}"] }
 }
 
+pub fn balance(points: Size) -> Reply { Reply { fields: ["balance={points}"] } }
+
 pub fn total(sale: Sale) -> Reply {
-  Reply { rows: bill_rows(sale.bill), fields: ["total={sale.bill.total}"] }
+  Reply {
+    rows: bill_rows(sale.bill),
+    fields: ["total={sale.bill.total}", "points={sale.points()}"],
+  }
 }
 
 pub fn paid(id: TransactionId, change: Yen) -> Reply {

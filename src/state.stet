@@ -19,7 +19,12 @@ pub State is store.Tables
 pub const database = saved_state.Database<State>.new()
 
 pub State is saved_state.Stored {
-  fn rules(_before: State, _after: State, edit _tx: saved_state.Tx) {}
+  // This runs after every change, and nothing is saved if a rule is broken.
+  fn rules(before: State, after: State, edit tx: saved_state.Tx) {
+    points_add_up = after.sales.total_change(before.sales, sale => sale.points())
+      == after.members.total_change(before.members, member => member.points)
+    tx.guard_rule("members gain and lose just the points that their sales do", points_add_up)
+  }
 }
 
 // ## Members
@@ -27,6 +32,16 @@ pub State is saved_state.Stored {
 pub fn State.enroll(edit self, card: Card) {
   if @members.has(card) { fail Refusal.duplicate }
   @members.insert(card, Member {})
+}
+
+pub fn State.points(self, card: Card) -> Size {
+  member = @members.get(card) else fail Refusal.unknown_member
+  member.points
+}
+
+fn State.adjust_points(edit self, card: Card, points: Int) {
+  edit member = @members.get_to_edit(card) else panic("a member is never removed")
+  member.points += points
 }
 
 // ## Sales
@@ -42,6 +57,7 @@ pub fn State.check_new_sale(self, id: TransactionId) {
 // Another connection may have got in since the basket was opened, so this checks everything again.
 pub fn State.record_sale(edit self, id: TransactionId, sale: Sale) {
   @check_new_sale(id)
+  if sale.member is some(card) { @adjust_points(card, sale.points()) }
   @sales.insert(id, sale)
 }
 
