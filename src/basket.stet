@@ -1,14 +1,20 @@
 // A basket that's being scanned. It belongs to its connection and is never saved, so abandoning it
 // leaves no trace.
-import ./catalog { Catalog }
+import ./catalog { Catalog, Coupon }
 import ./names { Card, Sku, TransactionId }
 import ./offers { Item }
 import ./refusal { Refusal }
 import ./sales { Sale }
 
 const max_items = 1_000
+const max_coupons = 1_000
 
-pub type Basket { pub readonly id: TransactionId, items: List<Item> = [], member: Card? = none }
+pub type Basket {
+  pub readonly id: TransactionId,
+  items: List<Item> = [],
+  pub readonly member: Card? = none,
+  coupons: List<Coupon> = [],
+}
 
 pub fn Basket.new(id: TransactionId) -> Basket { Basket { id } }
 
@@ -27,8 +33,14 @@ pub fn Basket.set_member(edit self, card: Card) {
   @member = card
 }
 
+pub fn Basket.add_coupon(edit self, coupon: Coupon) {
+  if @coupons.any(shown => shown.code == coupon.code) { fail Refusal.duplicate }
+  if @coupons.size >= max_coupons { fail Refusal.basket_full }
+  @coupons.push(coupon)
+}
+
 pub fn Basket.total(self, catalog: Catalog) -> Sale {
   if @items.is_empty() { fail Refusal.nothing_scanned }
-  deals = catalog.deals(@items, @member is not none, [])
+  deals = catalog.deals(@items, @member is not none, @coupons)
   Sale(@items, deals, @member, catalog.yen_per_point)
 }

@@ -78,6 +78,12 @@ pub fn Catalog.product(self, sku: Sku) -> Product {
 
 pub data Coupon { code: Code, offer: OfferId }
 
+pub fn Catalog.check_coupon_offer(self, id: OfferId) {
+  if not @offers.any(offer => offer.id == id and offer.audience is :coupon) {
+    fail Refusal.unknown_offer
+  }
+}
+
 // Returns what this customer is entitled to, in the chain's order. A sale keeps its deals for later
 // returns, so those that have nothing to do with its items are left out.
 pub fn Catalog.deals(self, items: [Item], is_member: Bool, coupons: [Coupon]) -> List<Deal> {

@@ -37,7 +37,7 @@ data Step { reply: Reply = Reply {}, next: Stage? = none }
 
 pub fn run(edit stage: Stage, catalog: Catalog, command: Command) -> Reply {
   step = match edit stage {
-    :office => run_office(command)
+    :office => run_office(catalog, command)
     :ready(register) => run_ready(register, catalog, command)
     :scanning(basket) => run_scanning(edit basket, catalog, command)
     :paying(id, sale) => run_paying(id, sale, command)
@@ -47,10 +47,15 @@ pub fn run(edit stage: Stage, catalog: Catalog, command: Command) -> Reply {
   step.reply
 }
 
-fn run_office(command: Command) -> Step {
+fn run_office(catalog: Catalog, command: Command) -> Step {
   match command {
     :enroll(card) => {
       state.change(saved => saved.enroll(card))
+      Step {}
+    }
+    :issue(code, owner, offer) => {
+      catalog.check_coupon_offer(offer)
+      state.change(saved => saved.issue(code, owner, offer))
       Step {}
     }
     else => run_query(command)
@@ -93,6 +98,13 @@ fn run_scanning(edit basket: Basket, catalog: Catalog, command: Command) -> Step
       points = state.look_up(saved => saved.points(card))
       basket.set_member(card)
       Step { reply: reply.balance(points) }
+    }
+    :coupon(code) => {
+      member = basket.member else fail Refusal.needs_member
+      coupon = state.look_up(saved => saved.usable_coupon(code, member))
+      catalog.check_coupon_offer(coupon.offer)
+      basket.add_coupon(coupon)
+      Step { reply: reply.coupon(coupon) }
     }
     :total => {
       sale = basket.total(catalog)

@@ -1,6 +1,8 @@
 // These tests run the real main on a simulated network, disk and clock.
 import tasks
-import server/scenarios { checkpoint, power_loss, send_sigterm, set_disk_fault, start, write_bytes }
+import server/scenarios {
+  checkpoint, power_loss, send_sigterm, set_disk_fault, start, wait, write_bytes,
+}
 import ./samples
 
 with scenarios
@@ -218,5 +220,109 @@ test "a member gets member offers, and points once the sale is paid" {
 
     expect send_all("east", "PAY 390, POINTS hana") == "OK ready balance=3"
     expect send("east", "POINTS ken") == "ERR ready unknown_member"
+  })
+}
+
+// ## Coupons
+
+// The member hana has a coupon, c1, for 50 yen off a dessert.
+fn with_coupon(scenario: fn()) {
+  with_server(() => {
+    expect send_all("office", "ENROLL hana, ISSUE c1 hana dessert-coupon") == "OK office"
+    scenario()
+  })
+}
+
+const pudding_with_coupon = "MEMBER hana, COUPON c1, SCAN pudding, TOTAL"
+
+fn is_coupon_spent() -> Bool {
+  reply = send_all("west", "OPEN probe, MEMBER hana, COUPON c1")
+  expect reply is "OK scanning offer=dessert-coupon" | "ERR scanning coupon_spent"
+  expect send("west", "CANCEL") == "OK ready"
+  reply.starts_with("ERR")
+}
+
+test "only the office issues a coupon, once, to a member, for a coupon's offer" {
+  with_coupon(() => {
+    expect send("east", "ISSUE c2 hana dessert-coupon") == "ERR ready out_of_turn"
+    expect send("office", "ISSUE c1 hana dessert-coupon") == "ERR office duplicate"
+    expect send("office", "ISSUE c2 ken dessert-coupon") == "ERR office unknown_member"
+    expect send("office", "ISSUE c2 hana tea-time") == "ERR office unknown_offer"
+  })
+}
+
+test "a coupon is taken from its owner only, and once in a basket" {
+  with_coupon(() => {
+    expect send("office", "ENROLL ken") == "OK office"
+    expect send_all("east", "OPEN 1, COUPON c1") == "ERR scanning needs_member"
+    expect send_all("east", "MEMBER ken, COUPON c1") == "ERR scanning unknown_coupon"
+    expect send_all("west", "OPEN 1, MEMBER hana, COUPON c2") == "ERR scanning unknown_coupon"
+    expect send_all("west", "COUPON c1, COUPON c1") == "ERR scanning duplicate"
+  })
+}
+
+test "a payment spends the coupons that gave a discount, and no others" {
+  with_coupon(() => {
+    expect send_all("east", "OPEN 1, MEMBER hana, COUPON c1, SCAN bag, TOTAL, PAY 3")
+      == "OK ready receipt=east/1 change=0"
+    expect not is_coupon_spent()
+
+    expect send_all("east", "OPEN 2, {pudding_with_coupon}") == """
+      BUNDLE 1 offer=dessert-coupon saving=50 coupon=c1
+      LINE pudding price=220 discount=50 net=170 bundle=1
+      OK paying total=170 points=1
+      """
+    expect send("east", "PAY 170") == "OK ready receipt=east/2 change=0"
+    expect is_coupon_spent()
+  })
+}
+
+type Abandonment = cancel | too_little | hang_up | go_silent | power_failure
+
+test "an abandoned basket uses up no coupon, and earns no points" {
+  how = each(Abandonment.all)
+  with_coupon(() => {
+    expect send_all("east", "OPEN 1, {pudding_with_coupon}").contains("coupon=c1")
+    match how {
+      :cancel => expect send("east", "CANCEL") == "OK ready"
+      :too_little => expect send("east", "PAY 169") == "ERR paying not_enough"
+      :hang_up => reconnect("east")
+      :go_silent => {
+        wait(16m, jumps: 4)
+        expect write_bytes("east", "", 1s).bytes() == "BYE idle\n"
+        reconnect("west")
+      }
+      :power_failure => cut_the_power()
+    }
+
+    expect not is_coupon_spent()
+    expect send("west", "POINTS hana") == "OK ready balance=0"
+  })
+}
+
+test "when two registers take one coupon at once, only one sale goes through" {
+  with_coupon(() => {
+    for client in ["east", "west"] { _ = send_all(client, "OPEN 1, {pudding_with_coupon}") }
+
+    replies = simulate(only: [], () => tasks.map(["east", "west"], it => send(it, "PAY 170")))
+    expect replies.count(reply => reply.starts_with("OK ready")) == 1
+    expect replies.has("ERR paying coupon_spent")
+    expect send("office", "POINTS hana") == "OK office balance=1"
+  })
+}
+
+// This runs many times, with a crash, a power loss, a full disk or a failed sync at each step.
+test "whatever fails, a sale is saved with its coupon and points or not at all" {
+  with_coupon(() => {
+    _ = send_all("east", "OPEN 1, {pudding_with_coupon}")
+    reply = simulate(() => send("east", "PAY 170"))
+
+    for client in clients { reconnect(client) }
+
+    was_saved = last_line(send("west", "RECEIPT east/1")) == "OK ready total=170 points=1"
+    expect was_saved or not reply.starts_with("OK")
+    expect is_coupon_spent() == was_saved
+    expect send("west", "POINTS hana") == "OK ready balance={if was_saved { 1 } else { 0 }}"
+    expect send("east", "OPEN 1") == if was_saved { "ERR ready duplicate" } else { "OK scanning" }
   })
 }

@@ -1,14 +1,16 @@
 // Parses a line into a command. README.md describes the commands.
-import ./names { Card, is_name, Number, Register, Sku, TransactionId }
+import ./names { Card, Code, is_name, Number, OfferId, Register, Sku, TransactionId }
 import ./offers { Yen }
 import ./refusal { Refusal }
 
 pub type Command =
   | enroll(Card)
+  | issue(Code, Card, OfferId)
   | open(Number)
   | scan(Sku)
   | void(Sku)
   | member(Card)
+  | coupon(Code)
   | total
   | pay(tendered: Yen)
   | cancel
@@ -25,10 +27,13 @@ pub fn parse_hello(line: [u8]) -> Text? {
 pub fn parse(line: [u8]) -> Command? {
   match line.utf8_lossy().words().list() {
     ["ENROLL", card] => :enroll(Card(parse_name(card)))
+    ["ISSUE", code, card, offer] =>
+      :issue(Code(parse_name(code)), Card(parse_name(card)), OfferId(parse_name(offer)))
     ["OPEN", number] => :open(Number(parse_name(number)))
     ["SCAN", sku] => :scan(Sku(parse_name(sku)))
     ["VOID", sku] => :void(Sku(parse_name(sku)))
     ["MEMBER", card] => :member(Card(parse_name(card)))
+    ["COUPON", code] => :coupon(Code(parse_name(code)))
     ["TOTAL"] => :total
     ["PAY", tendered] => :pay(parse_yen(tendered))
     ["CANCEL"] => :cancel
@@ -40,8 +45,8 @@ pub fn parse(line: [u8]) -> Command? {
 }
 
 fn is_command(word: Str) -> Bool {
-  word is "ENROLL" | "OPEN" | "SCAN" | "VOID" | "MEMBER" | "TOTAL" | "PAY" | "CANCEL" | "RECEIPT"
-    | "POINTS"
+  word is "ENROLL" | "ISSUE" | "OPEN" | "SCAN" | "VOID" | "MEMBER" | "COUPON" | "TOTAL" | "PAY"
+    | "CANCEL" | "RECEIPT" | "POINTS"
 }
 
 fn parse_name(word: Str) -> Text {

@@ -10,4 +10,8 @@ pub type Refusal =
   | not_enough  // The payment is less than the total.
   | unknown_receipt
   | unknown_member
-  | has_member  // The basket has a member already.
+  | has_member      // The basket has a member already.
+  | needs_member    // A coupon can only be shown after the member's card.
+  | unknown_coupon  // There's no such coupon, or it's another member's.
+  | coupon_spent
+  | unknown_offer  // The catalog has no such offer for coupons, or no longer has.

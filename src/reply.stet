@@ -1,5 +1,5 @@
 // What the server says to a request that it accepts.
-import ./catalog { Product }
+import ./catalog { Coupon, Product }
 import ./lines { Line }
 import ./names { TransactionId }
 import ./offers { Yen }
@@ -25,6 +25,8 @@ pub fn product(found: Product) -> Reply {
 }
 
 pub fn balance(points: Size) -> Reply { Reply { fields: ["balance={points}"] } }
+
+pub fn coupon(shown: Coupon) -> Reply { Reply { fields: ["offer={shown.offer}"] } }
 
 pub fn total(sale: Sale) -> Reply {
   Reply {
