@@ -11,8 +11,8 @@ SPEC.md is a short brief, so these were decided here. The owner may want otherwi
   that the chain lists before a better bundle can raise a total.
 - **Does a coupon stack with a bundle?** No. A coupon unlocks one bundle, which has its own place in
   the stated order, and its items count toward no other.
-- **Does a return give a coupon back?** Only when the whole sale has come back. Until then the
-  coupon goes on applying to what's kept.
+- **Does a return give a coupon back?** Yes, once no kept item uses it, and what the customer has
+  paid covers the kept items without it. If another kept item fits the coupon, it moves there.
 - **Can points be spent?** Not here. The brief only speaks of adjusting them.
 - **What about consumption tax?** Prices include it, and a receipt doesn't break it out.
 
@@ -20,7 +20,7 @@ SPEC.md is a short brief, so these were decided here. The owner may want otherwi
 1. No item of mine counts toward two bundles, and none is left off or charged twice.
 2. The lines of my receipt add up to its total, in whole yen, and none is below zero.
 3. If I walk away without paying, I still have my coupons.
-4. A coupon gives its discount on one sale only.
+4. A coupon discounts only one sale, unless a return has given it back.
 5. However I split my returns, I never get back more than I paid. If I return everything, I get all
    of it.
 6. I keep just the points that the money I'm still out of pocket earns.

@@ -23,10 +23,6 @@ pub type Bill {
 
 pub Bill is store.Row
 
-pub fn Bill.items(self) -> List<Item> {
-  @bundles.flat_map(bundle => bundle.lines.map(line => line.item)) + @singles
-}
-
 pub fn Bill.coupons(self) -> List<Code> { @bundles.filter_map(bundle => bundle.coupon) }
 
 // Applies the deals in order, each to the items that the ones before it have left.

@@ -14,4 +14,5 @@ pub type Refusal =
   | needs_member    // A coupon can only be shown after the member's card.
   | unknown_coupon  // There's no such coupon, or it's another member's.
   | coupon_spent
-  | unknown_offer  // The catalog has no such offer for coupons, or no longer has.
+  | unknown_offer   // The catalog has no such offer for coupons, or no longer has.
+  | not_returnable  // That item wasn't in the sale, or has come back already.

@@ -1,23 +1,99 @@
-// One sale, from its total onward.
+// One sale, from its total through all of its returns. Other modules can't write its fields.
 import server/store
-import ./names { Card }
+import ./names { Card, Code, Sku, TransactionId }
 import ./offers { Count, Item, Yen }
 import ./pricing { Bill, Deal }
 import ./refusal { Refusal }
 
-pub type Sale { pub readonly member: Card?, yen_per_point: Count, pub readonly bill: Bill }
+pub data Refund {
+  id: TransactionId,
+  returned: List<Sku>,
+  yen: Yen,
+  points: Size,         // How many points the member loses.
+  coupons: List<Code>,  // The coupons that the member gets back.
+}
+
+// A sale has its own copy of its prices, offers and points rate, so that a later catalog can't
+// change a refund.
+pub type Sale {
+  pub readonly member: Card?,
+  pub readonly bill: Bill,
+  pub readonly kept: List<Item>,
+  pub readonly refunds: List<Refund> = [],
+  deals: List<Deal>,
+  yen_per_point: Count,
+}
 
 pub Sale is store.Row
 
 pub fn Sale.new(items: [Item], deals: [Deal], member: Card?, yen_per_point: Count) -> Sale {
-  Sale { member, yen_per_point, bill: pricing.price(items, deals) }
+  bill = pricing.price(items, deals)
+  Sale { member, bill, kept: items, deals: without_unused_coupons(deals, bill), yen_per_point }
 }
 
-pub fn Sale.points(self) -> Size {
-  if @member is none { 0 } else { @bill.total / @yen_per_point }
+// A coupon that gave no discount stays with the member, so it mustn't count in a later repricing.
+fn without_unused_coupons(deals: [Deal], bill: Bill) -> List<Deal> {
+  used = Set.of(bill.coupons())
+  deals.filter(deal => deal.coupon is not some(code) or used.has(code))
 }
 
 pub fn Sale.change_from(self, tendered: Yen) -> Yen {
   if tendered < @bill.total { fail Refusal.not_enough }
   tendered - @bill.total
+}
+
+pub fn Sale.refunded(self) -> Yen { @refunds.sum(refund => refund.yen) }
+
+pub fn Sale.out_of_pocket(self) -> Yen { @bill.total - @refunded() }
+
+fn Sale.points_for(self, yen: Yen) -> Size {
+  if @member is none { 0 } else { yen / @yen_per_point }
+}
+
+// The points that this sale still earns, after its returns.
+pub fn Sale.points(self) -> Size { @points_for(@out_of_pocket()) }
+
+// The coupons that this sale has spent, and hasn't given back.
+pub fn Sale.coupons(self) -> List<Code> { @deals.filter_map(deal => deal.coupon) }
+
+// ## Returns
+
+pub data Repricing { kept: Bill, refund: Refund }
+
+// Takes back one item for each product code, and refunds whatever the customer has paid beyond the
+// price of the rest.
+pub fn Sale.take_back(edit self, id: TransactionId, returned: [Sku]) -> Repricing {
+  kept = without_items(@kept, returned)
+  bill = pricing.price(kept, @deals)
+  paid = @out_of_pocket()
+
+  // Breaking up a bundle can make fewer items cost more. The customer isn't charged for that, but
+  // then hasn't paid the price without the coupons either, so doesn't get those back.
+  is_covered = bill.total <= paid
+  yen = if is_covered { paid - bill.total } else { 0 }
+  deals = if is_covered { without_unused_coupons(@deals, bill) } else { @deals }
+
+  still_spent = Set.of(deals.filter_map(deal => deal.coupon))
+  refund = Refund {
+    id,
+    returned,
+    yen,
+    points: @points_for(paid) - @points_for(paid - yen),
+    coupons: @coupons().filter(code => not still_spent.has(code)),
+  }
+
+  @kept = kept
+  @deals = deals
+  @refunds.push(refund)
+  Repricing { kept: bill, refund }
+}
+
+fn without_items(items: [Item], skus: [Sku]) -> List<Item> {
+  var rest = copy items
+  for sku in skus {
+    at = rest.find_where(item => item.sku == sku) else fail Refusal.not_returnable
+    _ = rest.remove(at)
+  }
+
+  rest
 }

@@ -31,7 +31,7 @@ pub State is saved_state.Stored {
     spent_by_sales = after.coupons.all_changes(before.coupons, (code, old_coupon, new_coupon) => {
       match (old_coupon?.spent_on, new_coupon?.spent_on) {
         (none, none) => true
-        (none, some(id)) => after.sales.get(id) is some(sale) and sale.bill.coupons().has(code)
+        (none, some(id)) => after.sales.get(id) is some(sale) and sale.coupons().has(code)
         (some(_), _) => false
       }
     })
@@ -39,8 +39,7 @@ pub State is saved_state.Stored {
     tx.guard_rule("a coupon is spent once, by a paid sale that it discounted", spent_by_sales)
 
     coupons_are_spent = after.sales.all_changes(before.sales, (id, _, new_sale) => {
-      new_sale is some(sale)
-        and sale.bill.coupons().all(code => after.coupons.get(code)?.spent_on == id)
+      new_sale is some(sale) and sale.coupons().all(code => after.coupons.get(code)?.spent_on == id)
     })
 
     tx.guard_rule("a sale is never removed, and spends the coupons that it uses", coupons_are_spent)
@@ -99,7 +98,7 @@ pub fn State.check_new_sale(self, id: TransactionId) {
 pub fn State.record_sale(edit self, id: TransactionId, sale: Sale) {
   @check_new_sale(id)
   if sale.member is some(card) {
-    for code in sale.bill.coupons() {
+    for code in sale.coupons() {
       _ = @usable_coupon(code, card)
       @set_spent_on(code, id)
     }

@@ -1,0 +1,77 @@
+import ./names { Number, Register }
+import ./samples { dessert_coupons, items_of, sample_catalog }
+
+fn sell(skus: Str, coupons: Str = "") -> Sale {
+  items = items_of(skus)
+  Sale(items, sample_catalog().deals(items, true, dessert_coupons(coupons)), Card("hana"), 100)
+}
+
+fn give_back(edit sale: Sale, skus: Str) -> Refund {
+  id = TransactionId { register: Register("east"), number: Number("r{sale.refunds.size}") }
+  sale.take_back(id, skus.words().map(sku => Sku(sku))).refund
+}
+
+test "breaking up a bundle takes its saving out of the refund" {
+  var sale = sell("salmon tuna green-tea")
+  expect sale.bill.total == 390
+  expect give_back(edit sale, "green-tea") is Refund { yen: 60, points: 0, .. }
+  expect give_back(edit sale, "salmon") is Refund { yen: 180, points: 2, .. }
+  expect give_back(edit sale, "tuna") is Refund { yen: 150, points: 1, .. }
+}
+
+test "the items that are kept can make a new bundle" {
+  var sale = sell("salmon tuna green-tea pudding")
+  expect sale.bill.total == 610
+  expect give_back(edit sale, "salmon").yen == 130  // The tea and the pudding now save 30.
+}
+
+test "a customer whose kept items cost more than was paid gets nothing, and owes nothing" {
+  var sale = sell("salmon salmon salmon")
+  expect sale.bill.total == 350
+  expect give_back(edit sale, "salmon").yen == 0  // Two cost 360.
+  expect give_back(edit sale, "salmon").yen == 170
+  expect give_back(edit sale, "salmon").yen == 180
+}
+
+test "an item can't come back unless it was bought and is still kept" {
+  var sale = sell("tuna plum")
+  _ = give_back(edit sale, "tuna")
+  before = copy sale
+  expect give_back(edit sale, each("tuna", "bag", "plum plum")) fails Refusal.not_returnable
+  expect sale == before
+}
+
+test "a coupon moves to a kept item if it can, and otherwise goes back to the member" {
+  var sale = sell("pudding daifuku bag", coupons: "a")
+  expect give_back(edit sale, "pudding") is Refund { yen: 220, coupons: [], .. }
+
+  refund = give_back(edit sale, "daifuku")
+  expect refund.yen == 110 and refund.coupons == [Code("a")]
+  expect sale.coupons().is_empty()
+}
+
+test "a coupon stays spent while the customer keeps more than they've paid for" {
+  var items = items_of("salmon salmon salmon pudding")
+  items[3].price = 50  // The coupon makes it free.
+  var sale =
+    Sale(items, sample_catalog().deals(items, true, dessert_coupons("a")), Card("hana"), 100)
+  expect give_back(edit sale, "salmon pudding") is Refund { yen: 0, coupons: [], .. }
+  expect give_back(edit sale, "salmon").coupons == [Code("a")]
+}
+
+test "a coupon that the sale didn't spend has no part in its returns" {
+  // The lunch set comes first and takes the tea, which this coupon is also for.
+  items = items_of("salmon tuna green-tea")
+  tea_offer = offers.Offer {
+    id: names.OfferId("tea-coupon"),
+    audience: :coupon,
+    slots: [offers.Slot { tag: names.Tag("tea") }],
+    reward: :off(100),
+  }
+
+  deals = sample_catalog().deals(items, true, []) + [Deal { offer: tea_offer, coupon: Code("a") }]
+
+  var sale = Sale(items, deals, Card("hana"), 100)
+  expect sale.coupons().is_empty()
+  expect give_back(edit sale, "salmon").yen == 100  // The tuna and the tea cost 290.
+}
