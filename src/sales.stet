@@ -23,6 +23,21 @@ pub type Sale {
   deals: List<Deal>,
   yen_per_point: Count,
 }
+  // **Refunds never exceed the payment,** however the returns are split.
+  claim @refunds.sum(refund => refund.yen) <= @bill.total
+
+  // A customer who has returned everything has had it all back.
+  claim if @kept.is_empty() { @refunds.sum(refund => refund.yen) == @bill.total }
+
+  // **Points follow the money.** Those earned, less those taken back, are what the unrefunded
+  // money earns.
+  claim @refunds.sum(refund => refund.points)
+    == if @member is none {
+      0
+    } else {
+      @bill.total / @yen_per_point
+        - (@bill.total - @refunds.sum(refund => refund.yen)) / @yen_per_point
+    }
 
 pub Sale is store.Row
 
@@ -63,6 +78,26 @@ pub data Repricing { kept: Bill, refund: Refund }
 // Takes back one item for each product code, and refunds whatever the customer has paid beyond the
 // price of the rest.
 pub fn Sale.take_back(edit self, id: TransactionId, returned: [Sku]) -> Repricing {
+  claim if fails { identical(self, old self) }
+  claim if succeeds {
+    @bill == old @bill
+      and @refunds == old @refunds + [result.refund]
+      and result.kept == pricing.price(@kept, old @deals)
+      and result.refund.yen == max(old @out_of_pocket() - result.kept.total, 0)
+  }
+
+  // Just the returned items leave, and nothing can come back more often than it was bought.
+  claim succeeds
+    == every sku in returned { returned.count(it => it == sku) <= units(old @kept, sku) }
+  claim if succeeds {
+    every sku: Sku {
+      units(@kept, sku) == units(old @kept, sku) - returned.count(it => it == sku)
+    }
+  }
+
+  // The customer never ends up having paid more than the shelf prices of what they keep.
+  claim if succeeds { @out_of_pocket() <= @kept.sum(item => item.price) }
+
   kept = without_items(@kept, returned)
   bill = pricing.price(kept, @deals)
   paid = @out_of_pocket()
@@ -89,11 +124,24 @@ pub fn Sale.take_back(edit self, id: TransactionId, returned: [Sku]) -> Repricin
 }
 
 fn without_items(items: [Item], skus: [Sku]) -> List<Item> {
+  claim succeeds == every sku in skus { skus.count(it => it == sku) <= units(items, sku) }
+  claim if succeeds {
+    every sku: Sku {
+      units(result, sku) == units(items, sku) - skus.count(it => it == sku)
+    }
+  }
+
   var rest = copy items
-  for sku in skus {
+  for done, sku in skus {
+    invariant every each: Sku {
+      units(rest, each) == units(items, each) - skus[..done].count(it => it == each)
+    }
+
     at = rest.find_where(item => item.sku == sku) else fail Refusal.not_returnable
     _ = rest.remove(at)
   }
 
   rest
 }
+
+spec fn units(items: [Item], sku: Sku) -> Int { items.count(item => item.sku == sku) }
