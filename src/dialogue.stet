@@ -6,6 +6,7 @@ import ./names { Register, TransactionId }
 import ./protocol { Command }
 import ./refusal { Refusal }
 import ./reply { Reply }
+import ./returns { Return }
 import ./sales { Sale }
 import ./state
 
@@ -14,6 +15,8 @@ pub type Stage =
   | ready(Register)  // The register is between customers.
   | scanning(Basket)
   | paying(TransactionId, Sale)  // The total has been given, so the basket is frozen.
+  | returning(Return)
+  | refunding(Return)  // The refund has been quoted, so the return is frozen.
 
 pub fn first_stage(caller: Caller) -> Stage {
   match caller {
@@ -29,6 +32,8 @@ pub fn Stage.word(self) -> Str {
     :ready(_) => "ready"
     :scanning(_) => "scanning"
     :paying(_, _) => "paying"
+    :returning(_) => "returning"
+    :refunding(_) => "refunding"
   }
 }
 
@@ -41,6 +46,8 @@ pub fn run(edit stage: Stage, catalog: Catalog, command: Command) -> Reply {
     :ready(register) => run_ready(register, catalog, command)
     :scanning(basket) => run_scanning(edit basket, catalog, command)
     :paying(id, sale) => run_paying(id, sale, command)
+    :returning(request) => run_returning(edit request, command)
+    :refunding(request) => run_refunding(request, command)
   }
 
   if step.next is some(next) { stage = next }
@@ -69,6 +76,10 @@ fn run_ready(register: Register, catalog: Catalog, command: Command) -> Step {
       id = TransactionId { register, number }
       state.look_up(saved => saved.check_new_sale(id))
       Step { next: :scanning(Basket(id)) }
+    }
+    :begin_return(number, receipt) => {
+      sale = state.look_up(saved => saved.sale(receipt))
+      Step { next: :returning(Return(TransactionId { register, number }, receipt, sale)) }
     }
     else => run_query(command)
   }
@@ -123,6 +134,30 @@ fn run_paying(id: TransactionId, sale: Sale, command: Command) -> Step {
       Step { reply: reply.paid(id, change), next: :ready(id.register) }
     }
     :cancel => Step { next: :ready(id.register) }
+    else => fail Refusal.out_of_turn
+  }
+}
+
+fn run_returning(edit request: Return, command: Command) -> Step {
+  match command {
+    :scan(sku) => Step { reply: reply.returned_item(request.add(sku)) }
+    :void(sku) => {
+      request.void(sku)
+      Step {}
+    }
+    :total => Step { reply: reply.quote(request.quote()), next: :refunding(request) }
+    :cancel => Step { next: :ready(request.id.register) }
+    else => fail Refusal.out_of_turn
+  }
+}
+
+fn run_refunding(request: Return, command: Command) -> Step {
+  match command {
+    :refund => {
+      refund = state.change(saved => saved.record_return(request))
+      Step { reply: reply.refunded(refund), next: :ready(request.id.register) }
+    }
+    :cancel => Step { next: :ready(request.id.register) }
     else => fail Refusal.out_of_turn
   }
 }

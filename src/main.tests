@@ -173,7 +173,7 @@ test "a payment gives change, and its receipt survives a power failure" {
     cut_the_power()
     expect send("west", "RECEIPT east/1") == """
       LINE tuna price=150 discount=0 net=150
-      OK ready total=150 points=0
+      OK ready total=150 refunded=0 points=0
       """
   })
 }
@@ -319,10 +319,94 @@ test "whatever fails, a sale is saved with its coupon and points or not at all" 
 
     for client in clients { reconnect(client) }
 
-    was_saved = last_line(send("west", "RECEIPT east/1")) == "OK ready total=170 points=1"
+    was_saved =
+      last_line(send("west", "RECEIPT east/1")) == "OK ready total=170 refunded=0 points=1"
     expect was_saved or not reply.starts_with("OK")
     expect is_coupon_spent() == was_saved
     expect send("west", "POINTS hana") == "OK ready balance={if was_saved { 1 } else { 0 }}"
     expect send("east", "OPEN 1") == if was_saved { "ERR ready duplicate" } else { "OK scanning" }
+  })
+}
+
+// ## Returns
+
+// Hana has paid 560 yen on the receipt east/1, for a lunch set and a pudding with her coupon.
+fn with_sale(scenario: fn()) {
+  with_coupon(() => {
+    lunch = "SCAN salmon, SCAN tuna, SCAN green-tea"
+    expect send_all("east", "OPEN 1, {lunch}, {pudding_with_coupon}, PAY 560")
+      == "OK ready receipt=east/1 change=0"
+    scenario()
+  })
+}
+
+test "a return at any register reprices what's kept, and adjusts points and coupons" {
+  with_sale(() => {
+    expect send("west", "RETURN 7 east/1") == "OK returning"
+    expect send("west", "SCAN salmon") == "OK returning price=180"
+    expect send("west", "TOTAL") == """
+      BUNDLE 1 offer=dessert-coupon saving=50 coupon=c1
+      LINE pudding price=220 discount=50 net=170 bundle=1
+      LINE green-tea price=140 discount=0 net=140
+      LINE tuna price=150 discount=0 net=150
+      OK refunding kept=460 refund=100 points=-1
+      """
+    expect send("west", "SCAN tuna") == "ERR refunding out_of_turn"
+    expect send("west", "REFUND") == "OK ready refund=100 points=-1"
+    expect send("west", "POINTS hana") == "OK ready balance=4"
+    expect is_coupon_spent()
+
+    expect send_all("east", "RETURN 2 east/1, SCAN pudding, SCAN tuna, TOTAL, REFUND")
+      == "OK ready refund=320 points=-3 coupons=c1"
+    expect not is_coupon_spent()
+    expect send("office", "RECEIPT east/1").lines().last_items(3) == [
+      "REFUND west/7 items=salmon refund=100 points=-1",
+      "REFUND east/2 items=pudding,tuna refund=320 points=-3 coupons=c1",
+      "OK office total=560 refunded=420 points=1",
+    ]
+  })
+}
+
+test "a return takes only what's still kept, and does nothing until it's refunded" {
+  with_sale(() => {
+    expect send("west", "RETURN 7 east/2") == "ERR ready unknown_receipt"
+    expect send("west", "RETURN 7 east") == "ERR ready bad_arguments"
+    expect send_all("west", "RETURN 7 east/1, TOTAL") == "ERR returning nothing_scanned"
+    expect send("west", "SCAN bag") == "ERR returning not_returnable"
+    expect send_all("west", "SCAN tuna, SCAN tuna") == "ERR returning not_returnable"
+    expect send_all("west", "VOID tuna, VOID tuna") == "ERR returning not_scanned"
+    expect send_all("west", "SCAN tuna, REFUND") == "ERR returning out_of_turn"
+    expect send_all("west", "TOTAL, CANCEL, POINTS hana") == "OK ready balance=5"
+
+    expect send_all("west", "RETURN 7 east/1, SCAN tuna, TOTAL, REFUND").starts_with("OK ready")
+    expect send("west", "RETURN 7 east/1") == "ERR ready duplicate"
+    expect send_all("west", "RETURN 8 east/1, SCAN tuna") == "ERR returning not_returnable"
+  })
+}
+
+test "when two registers refund one sale at once, only one quote is paid out" {
+  with_sale(() => {
+    for client in ["east", "west"] { _ = send_all(client, "RETURN 7 east/1, SCAN tuna, TOTAL") }
+
+    replies = simulate(only: [], () => tasks.map(["east", "west"], it => send(it, "REFUND")))
+    expect replies.sorted() == ["ERR refunding stale", "OK ready refund=70 points=-1"]
+  })
+}
+
+test "whatever fails, a return that's sent again is refunded just once" {
+  with_sale(() => {
+    _ = send_all("west", "RETURN 7 east/1, SCAN pudding, TOTAL")
+    reply = simulate(() => send("west", "REFUND"))
+
+    for client in clients { reconnect(client) }
+
+    if send("west", "RETURN 7 east/1") != "ERR ready duplicate" {
+      expect not reply.starts_with("OK")
+      expect send_all("west", "SCAN pudding, TOTAL, REFUND").starts_with("OK ready")
+    }
+
+    expect last_line(send("west", "RECEIPT east/1")) == "OK ready total=560 refunded=170 points=3"
+    expect send("west", "POINTS hana") == "OK ready balance=3"
+    expect not is_coupon_spent()
   })
 }

@@ -13,6 +13,8 @@ pub type Command =
   | coupon(Code)
   | total
   | pay(tendered: Yen)
+  | begin_return(Number, receipt: TransactionId)
+  | refund
   | cancel
   | receipt(TransactionId)
   | points(Card)
@@ -36,6 +38,8 @@ pub fn parse(line: [u8]) -> Command? {
     ["COUPON", code] => :coupon(Code(parse_name(code)))
     ["TOTAL"] => :total
     ["PAY", tendered] => :pay(parse_yen(tendered))
+    ["RETURN", number, receipt] => :begin_return(Number(parse_name(number)), parse_id(receipt))
+    ["REFUND"] => :refund
     ["CANCEL"] => :cancel
     ["RECEIPT", id] => :receipt(parse_id(id))
     ["POINTS", card] => :points(Card(parse_name(card)))
@@ -46,7 +50,7 @@ pub fn parse(line: [u8]) -> Command? {
 
 fn is_command(word: Str) -> Bool {
   word is "ENROLL" | "ISSUE" | "OPEN" | "SCAN" | "VOID" | "MEMBER" | "COUPON" | "TOTAL" | "PAY"
-    | "CANCEL" | "RECEIPT" | "POINTS"
+    | "RETURN" | "REFUND" | "CANCEL" | "RECEIPT" | "POINTS"
 }
 
 fn parse_name(word: Str) -> Text {

@@ -16,3 +16,4 @@ pub type Refusal =
   | coupon_spent
   | unknown_offer   // The catalog has no such offer for coupons, or no longer has.
   | not_returnable  // That item wasn't in the sale, or has come back already.
+  | stale           // Another return was made on this sale after this one began.

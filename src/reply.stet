@@ -2,9 +2,9 @@
 import ./catalog { Coupon, Product }
 import ./lines { Line }
 import ./names { TransactionId }
-import ./offers { Yen }
+import ./offers { Item, Yen }
 import ./pricing { Bill }
-import ./sales { Sale }
+import ./sales { Refund, Repricing, Sale }
 
 // Each row is a line of its own, and the fields go on the closing OK line.
 pub data Reply { rows: List<Text> = [], fields: List<Text> = [] }
@@ -39,7 +39,35 @@ pub fn paid(id: TransactionId, change: Yen) -> Reply {
   Reply { fields: ["receipt={id.text()}", "change={change}"] }
 }
 
-pub fn receipt(sale: Sale) -> Reply { total(sale) }
+pub fn receipt(sale: Sale) -> Reply {
+  refund_rows = sale.refunds.map(refund => {
+    "REFUND {refund.id.text()} items={commas(refund.returned)} {refund_fields(refund).join(" ")}"
+  })
+
+  Reply {
+    rows: bill_rows(sale.bill) + refund_rows,
+    fields: ["total={sale.bill.total}", "refunded={sale.refunded()}", "points={sale.points()}"],
+  }
+}
+
+pub fn returned_item(item: Item) -> Reply { Reply { fields: ["price={item.price}"] } }
+
+pub fn quote(repricing: Repricing) -> Reply {
+  Reply {
+    rows: bill_rows(repricing.kept),
+    fields: ["kept={repricing.kept.total}"] + refund_fields(repricing.refund),
+  }
+}
+
+pub fn refunded(refund: Refund) -> Reply { Reply { fields: refund_fields(refund) } }
+
+fn refund_fields(refund: Refund) -> List<Text> {
+  var fields: List<Text> = ["refund={refund.yen}", "points={-refund.points}"]
+  if not refund.coupons.is_empty() { fields.push("coupons={commas(refund.coupons)}") }
+  fields
+}
+
+fn commas<T: Shown>(names: [T]) -> Text { names.map(name => "{name}").join(",") }
 
 fn bill_rows(bill: Bill) -> List<Text> {
   var rows = List<Text>()

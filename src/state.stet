@@ -6,7 +6,8 @@ import server/store
 import ./catalog { Coupon }
 import ./names { Card, Code, OfferId, TransactionId }
 import ./refusal { Refusal }
-import ./sales { Sale }
+import ./returns { Return }
+import ./sales { Refund, Sale }
 
 data Member { points: Size = 0 }
 data IssuedCoupon { owner: Card, offer: OfferId, spent_on: TransactionId? = none }
@@ -24,26 +25,45 @@ pub const database = saved_state.Database<State>.new()
 pub State is saved_state.Stored {
   // This runs after every change, and nothing is saved if a rule is broken.
   fn rules(before: State, after: State, edit tx: saved_state.Tx) {
-    points_add_up = after.sales.total_change(before.sales, sale => sale.points())
-      == after.members.total_change(before.members, member => member.points)
-    tx.guard_rule("members gain and lose just the points that their sales do", points_add_up)
-
-    spent_by_sales = after.coupons.all_changes(before.coupons, (code, old_coupon, new_coupon) => {
-      match (old_coupon?.spent_on, new_coupon?.spent_on) {
-        (none, none) => true
-        (none, some(id)) => after.sales.get(id) is some(sale) and sale.coupons().has(code)
-        (some(_), _) => false
-      }
-    })
-
-    tx.guard_rule("a coupon is spent once, by a paid sale that it discounted", spent_by_sales)
-
-    coupons_are_spent = after.sales.all_changes(before.sales, (id, _, new_sale) => {
-      new_sale is some(sale) and sale.coupons().all(code => after.coupons.get(code)?.spent_on == id)
-    })
-
-    tx.guard_rule("a sale is never removed, and spends the coupons that it uses", coupons_are_spent)
+    tx.guard_rule("a sale's bill and refunds are never undone", keeps_history(before, after))
+    tx.guard_rule("a coupon is spent just while one sale uses it", coupons_match(before, after))
+    tx.guard_rule("points move just as their sales' do", points_match(before, after))
   }
+}
+
+fn keeps_history(before: State, after: State) -> Bool {
+  after.sales.all_changes(before.sales, (_, old_sale, new_sale) => {
+    earlier = old_sale else return true
+    new_sale is some(later)
+      and later.bill == earlier.bill
+      and later.refunds.first_items(earlier.refunds.size) == earlier.refunds
+  })
+}
+
+fn coupons_match(before: State, after: State) -> Bool {
+  coupons_agree = after.coupons.all_changes(before.coupons, (code, old_coupon, new_coupon) => {
+    match (old_coupon?.spent_on, new_coupon?.spent_on) {
+      (none, none) => true
+      (none, some(id)) => after.sale_uses(id, code)
+      (some(id), none) => not after.sale_uses(id, code)
+      (some(_), some(_)) => false
+    }
+  })
+
+  sales_agree = after.sales.all_changes(before.sales, (id, _, new_sale) => {
+    new_sale is some(sale) and sale.coupons().all(code => after.coupons.get(code)?.spent_on == id)
+  })
+
+  coupons_agree and sales_agree
+}
+
+fn State.sale_uses(self, id: TransactionId, code: Code) -> Bool {
+  @sales.read(id, sale => sale.coupons().has(code)) == true
+}
+
+fn points_match(before: State, after: State) -> Bool {
+  after.sales.total_change(before.sales, sale => sale.points())
+    == after.members.total_change(before.members, member => member.points)
 }
 
 // ## Members
@@ -109,6 +129,16 @@ pub fn State.record_sale(edit self, id: TransactionId, sale: Sale) {
   @sales.insert(id, sale)
 }
 
+pub fn State.record_return(edit self, request: Return) -> Refund {
+  var sale = @sale(request.receipt)
+  refund = request.apply(edit sale)
+  if sale.member is some(card) { @adjust_points(card, -refund.points) }
+  for code in refund.coupons { @set_spent_on(code, none) }
+
+  @sales.put(request.receipt, sale)
+  refund
+}
+
 // ## Reaching the store
 
 pub fn look_up<T: Copy + Owned>(
@@ -117,18 +147,25 @@ pub fn look_up<T: Copy + Owned>(
   store.read_state(database.state(), saved => find(saved))
 }
 
+type Outcome<T: Copy + Owned> = accepted(T) | refused(Refusal)
+
 // Runs `apply` on a draft of the State, and returns once its edits are on disk. A refusal discards
 // them.
-pub fn change(apply: pure fn(edit State) fails Refusal uses nothing allowing marks.Rows) {
+pub fn change<T: Copy + Owned>(
+  apply: pure fn(edit State) -> T fails Refusal uses nothing allowing marks.Rows,
+) -> T {
   // The store can't pass on a failure of our own type, so a refusal comes out as the result.
-  refusal: Refusal? = database.change(rules.no_caller(), (state, tx) => {
-    apply(edit state) catch reason {
+  outcome = database.change(rules.no_caller(), (state, tx) => {
+    value = apply(edit state) catch reason {
       tx.rollback()
-      return some(reason)
+      return Outcome<T>.refused(reason)
     }
 
-    none
+    Outcome<T>.accepted(value)
   })
 
-  if refusal is some(reason) { fail reason }
+  match outcome {
+    :accepted(value) => value
+    :refused(reason) => fail reason
+  }
 }

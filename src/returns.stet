@@ -1,0 +1,48 @@
+// A return that's being scanned. Like a basket, it belongs to its connection and is never saved.
+import ./names { Sku, TransactionId }
+import ./offers { Item }
+import ./refusal { Refusal }
+import ./sales { Refund, Repricing, Sale }
+
+pub type Return {
+  pub readonly id: TransactionId,
+  pub readonly receipt: TransactionId,
+  sale: Sale,  // As it was when the return began.
+  returned: List<Sku> = [],
+}
+
+pub fn Return.new(id: TransactionId, receipt: TransactionId, sale: Sale) -> Return {
+  check_is_new(id, sale)
+  Return { id, receipt, sale }
+}
+
+fn check_is_new(id: TransactionId, sale: Sale) {
+  if sale.refunds.any(refund => refund.id == id) { fail Refusal.duplicate }
+}
+
+// Returns the item as it was sold, since the catalog may have changed it or dropped it.
+pub fn Return.add(edit self, sku: Sku) -> Item {
+  kept = @sale.kept.filter(item => item.sku == sku)
+  item = kept.get(@returned.count(each => each == sku)) else fail Refusal.not_returnable
+  @returned.push(sku)
+  item
+}
+
+pub fn Return.void(edit self, sku: Sku) {
+  at = @returned.find(sku) else fail Refusal.not_scanned
+  _ = @returned.remove(at)
+}
+
+pub fn Return.quote(self) -> Repricing {
+  if @returned.is_empty() { fail Refusal.nothing_scanned }
+  var draft = copy @sale
+  draft.take_back(@id, @returned)
+}
+
+// Makes the quoted refund on the saved sale. If another return has got in first, the quote may be
+// wrong, and the register mustn't pay it out.
+pub fn Return.apply(self, edit saved: Sale) -> Refund {
+  check_is_new(@id, saved)
+  if saved != @sale { fail Refusal.stale }
+  saved.take_back(@id, @returned).refund
+}
