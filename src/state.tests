@@ -1,0 +1,64 @@
+// These tests break each of the store's rules on purpose, which the commands never do.
+import ./names { Number, Register, Sku }
+import ./samples { dessert_coupons, items_of, sample_catalog }
+
+fn id_of(number: Str) -> TransactionId {
+  TransactionId { register: Register("east"), number: Number(number) }
+}
+
+fn pudding_sale(coupons: Str) -> Sale {
+  items = items_of("pudding")
+  Sale(items, sample_catalog().deals(items, true, dessert_coupons(coupons)), Card("hana"), 100)
+}
+
+// Returns whether the rules allow this edit, after sale 1 has spent the coupon a but not b.
+fn is_allowed<E>(make_edit: fn(edit State) fails E) -> Bool {
+  var before = State {}
+  before.enroll(Card("hana"))
+  for coupon in dessert_coupons("a b") { before.issue(coupon.code, Card("hana"), coupon.offer) }
+
+  before.record_sale(id_of("1"), pudding_sale("a"))
+
+  var after = copy before, tx = saved_state.fake_tx("", Moment.epoch())
+  make_edit(edit after)
+  saved_state.run_rules(before, after, edit tx)
+  tx.broken_rule is none
+}
+
+test "a coupon can't be spent without a sale, or freed while its sale uses it" {
+  expect is_allowed(state => state.record_sale(id_of("2"), pudding_sale("b")))
+  expect not is_allowed(state => state.set_spent_on(Code("b"), id_of("1")))
+  expect not is_allowed(state => state.set_spent_on(Code("b"), id_of("2")))
+  expect not is_allowed(state => state.set_spent_on(Code("a"), none))
+}
+
+test "a second sale can't use a spent coupon" {
+  takes_it_over = each(false, true)
+  expect not is_allowed(state => {
+    state.sales.insert(id_of("2"), pudding_sale("a"))
+    state.adjust_points(Card("hana"), 1)
+    if takes_it_over { state.set_spent_on(Code("a"), id_of("2")) }
+  })
+}
+
+test "points can't move without a sale" {
+  expect not is_allowed(state => state.adjust_points(Card("hana"), 1))
+}
+
+test "a sale can't be replaced" {
+  expect not is_allowed(state => {
+    state.sales.put(id_of("1"), pudding_sale(""))
+    state.set_spent_on(Code("a"), none)
+    state.adjust_points(Card("hana"), 1)
+  })
+}
+
+test "a refund can't be forgotten" {
+  var refunded = State {}, forgotten = State {}, sale = pudding_sale("")
+  forgotten.sales.insert(id_of("1"), sale)
+  _ = sale.take_back(id_of("2"), [Sku("pudding")])
+  refunded.sales.insert(id_of("1"), sale)
+
+  expect keeps_history(forgotten, refunded)
+  expect not keeps_history(refunded, forgotten)
+}
