@@ -1,4 +1,5 @@
 // The stages of one connection, and which commands lead from each to the next.
+import server/saved_state
 import ./access { Caller }
 import ./basket { Basket }
 import ./catalog { Catalog }
@@ -41,6 +42,18 @@ pub fn Stage.word(self) -> Str {
 data Step { reply: Reply = Reply {}, next: Stage? = none }
 
 pub fn run(edit stage: Stage, catalog: Catalog, command: Command) -> Reply {
+  // **An abandoned basket leaves no trace.** A register saves nothing, except by paying a total or
+  // refunding a quote.
+  spec may_save = old stage is :office
+    or (old stage is :paying(_, _) and command is :pay(_))
+    or (old stage is :refunding(_) and command is :refund)
+  claim if not may_save { saved_state.Database.change never called }
+
+  // **A total freezes the basket.** It stays as it is until it's paid or canceled.
+  claim if old stage is :paying(_, _) | :refunding(_) {
+    stage == old stage or (stage is :ready(_) and command is :pay(_) | :refund | :cancel)
+  }
+
   step = match edit stage {
     :office => run_office(catalog, command)
     :ready(register) => run_ready(register, catalog, command)

@@ -10,8 +10,12 @@ import server/saved_state
 import server/saved_state_disk
 import ./access { Access }
 import ./catalog { Catalog, CatalogFile }
+import ./dialogue
 import ./state { database }
 import ./talk
+
+// The dialogue's claim about what's saved would mean little if other code could save too.
+claim never uses saved_state.Database.change except [dialogue.run]
 
 data Options {
   listen: net.Address,  // where registers connect
