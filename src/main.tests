@@ -410,3 +410,32 @@ test "whatever fails, a return that's sent again is refunded just once" {
     expect not is_coupon_spent()
   })
 }
+
+// ## A new catalog
+
+fn restart_with_catalog(contents: [u8]) {
+  send_sigterm()
+  scenarios.write_file("catalog.json", contents)
+  start([])
+}
+
+test "a return uses the prices, offers and points rate of the sale, whatever the catalog says now" {
+  with_sale(() => {
+    expect send("office", "ISSUE c2 hana dessert-coupon") == "OK office"
+    restart_with_catalog(`{ "yen_per_point": 1, "products": [], "offers": [] }`)
+    reconnect("east")
+
+    expect send_all("east", "RETURN 2 east/1, SCAN salmon, TOTAL, REFUND")
+      == "OK ready refund=100 points=-1"
+    expect send_all("east", "OPEN 3, MEMBER hana, COUPON c2") == "ERR scanning unknown_offer"
+  })
+}
+
+test "the server doesn't start with a catalog that has a mistake" {
+  with_server(() => {
+    since = checkpoint()
+    restart_with_catalog(samples.catalog_json.replace(`"plum"`, `"tuna"`))
+    expect since.exit_codes() == [0, 2]
+    expect since.was_logged("is listed twice")
+  })
+}
