@@ -1,0 +1,153 @@
+#!/usr/bin/env python3
+"""Runs the built server with the largest basket, with many registers at once, and through a kill.
+
+The test runner sets PROGRAM and PORT, and starts this in an empty folder.
+"""
+import json
+import os
+import socket
+import subprocess
+from concurrent.futures import ThreadPoolExecutor
+
+PORT = int(os.environ["PORT"])
+MAX_ITEMS = 1000
+MAX_PRICE = 10_000_000
+REGISTERS = [f"register-{n}" for n in range(50)]
+
+
+def long_name(prefix, n):
+    return f"{prefix}-{n}".ljust(64, "x")
+
+
+SKUS = [long_name("sku", n) for n in range(5000)]
+CODES = [long_name("coupon", n) for n in range(MAX_ITEMS + 1)]
+
+
+def write_catalog():
+    products = [
+        {"sku": sku, "name": "Product", "price": MAX_PRICE - n, "tags": ["any", f"kind-{n % 200}"]}
+        for n, sku in enumerate(SKUS)
+    ]
+
+    def offer(name, audience, tag, count, off):
+        slots = [{"tag": tag, "count": count}]
+        return {"id": name, "audience": audience, "slots": slots, "reward": {"off": off}}
+
+    offers = [offer("coupon", "coupon", "any", 1, 7)]
+    offers += [offer(f"trio-{n}", "members", f"kind-{n}", 3, 1000) for n in range(200)]
+    offers += [offer("everything", "everyone", "any", MAX_ITEMS, MAX_PRICE)]
+    with open("catalog.json", "w") as file:
+        json.dump({"yen_per_point": 100, "products": products, "offers": offers}, file)
+
+
+def token(name):
+    return f"secret-token-of-{name}"
+
+
+def start_server():
+    tokens = {
+        "REGISTER_TOKENS": ",".join(f"{name}:{token(name)}" for name in REGISTERS),
+        "OFFICE_TOKENS": f"office:{token('office')}",
+    }
+    server = subprocess.Popen(
+        [os.environ["PROGRAM"], "--listen", f"127.0.0.1:{PORT}", "--catalog", "catalog.json"],
+        env={**os.environ, **tokens},
+        stdout=subprocess.PIPE,
+    )
+    assert server.stdout.readline().startswith(b"listening"), "the server didn't start"
+    return server
+
+
+def fields(line):
+    return dict(word.split("=", 1) for word in line.split() if "=" in word)
+
+
+class Client:
+    def __init__(self, name):
+        connection = socket.create_connection(("127.0.0.1", PORT), timeout=60)
+        self.stream = connection.makefile("rw", encoding="utf-8")
+        self.ok(f"HELLO {token(name)}")
+
+    def send(self, request):
+        """Returns the reply's lines."""
+        print(request, file=self.stream, flush=True)
+        lines = [self.stream.readline().rstrip()]
+        while lines[-1].startswith(("BUNDLE", "LINE", "REFUND")):
+            lines.append(self.stream.readline().rstrip())
+        return lines
+
+    def ok(self, *requests):
+        """Sends requests that have to be accepted, and returns the last one's fields."""
+        for request in requests:
+            last = self.send(request)[-1]
+            assert last.startswith("OK"), f"{request} gave {last}"
+        return fields(last)
+
+
+def sell_largest_basket(register, number, extras):
+    register.ok(f"OPEN {number}", *extras, *(f"SCAN {sku}" for sku in SKUS[:MAX_ITEMS]))
+    assert register.send(f"SCAN {SKUS[0]}") == ["ERR scanning basket_full"]
+    bill = register.send("TOTAL")
+    nets = [int(fields(line)["net"]) for line in bill if line.startswith("LINE")]
+    total = int(fields(bill[-1])["total"])
+    assert len(nets) == MAX_ITEMS and sum(nets) == total
+    register.ok(f"PAY {total}")
+    return total
+
+
+def check_largest_baskets(office):
+    register = Client(REGISTERS[0])
+    coupons = [f"COUPON {code}" for code in CODES[:MAX_ITEMS]]
+    register.ok("OPEN full", "MEMBER hana", *coupons)
+    assert register.send(f"COUPON {CODES[-1]}") == ["ERR scanning basket_full"]
+    register.ok("CANCEL")
+
+    shelf = sum(MAX_PRICE - n for n in range(MAX_ITEMS))
+    for number, extras, saving in [
+        ("one-bundle", [], MAX_PRICE),
+        ("many-offers", ["MEMBER hana"], 200 * 1000),
+        ("many-coupons", ["MEMBER hana", *coupons], MAX_ITEMS * 7),
+    ]:
+        total = sell_largest_basket(register, number, extras)
+        assert total == shelf - saving
+
+        refunded = 0
+        for visit, skus in enumerate([SKUS[:1], SKUS[1:500], SKUS[500:MAX_ITEMS]]):
+            register.ok(f"RETURN {number}-{visit} {REGISTERS[0]}/{number}")
+            refunded += int(register.ok(*(f"SCAN {sku}" for sku in skus), "TOTAL", "REFUND")["refund"])
+        assert refunded == total == int(office.ok(f"RECEIPT {REGISTERS[0]}/{number}")["refunded"])
+
+    assert office.ok("POINTS hana")["balance"] == "0"
+
+
+def race_for_a_coupon():
+    registers = [Client(name) for name in REGISTERS]
+    for register in registers:
+        register.ok("OPEN race", "MEMBER hana", f"COUPON {CODES[0]}", f"SCAN {SKUS[0]}", "TOTAL")
+    with ThreadPoolExecutor(len(registers)) as pool:
+        replies = list(pool.map(lambda register: register.send(f"PAY {MAX_PRICE}")[-1], registers))
+    assert sum(reply.startswith("OK") for reply in replies) == 1
+    assert replies.count("ERR paying coupon_spent") == len(registers) - 1
+
+
+def main():
+    write_catalog()
+    server = start_server()
+    try:
+        office = Client("office")
+        office.ok("ENROLL hana", *(f"ISSUE {code} hana coupon" for code in CODES))
+        check_largest_baskets(office)
+        race_for_a_coupon()
+
+        server.kill()
+        server.wait()
+        server = start_server()
+        assert Client("office").ok("POINTS hana")["balance"] == str((MAX_PRICE - 7) // 100)
+
+        server.terminate()
+        assert server.wait(20) == 0, "the server didn't stop cleanly"
+    finally:
+        server.kill()
+
+
+main()
