@@ -14,6 +14,10 @@ pub const options: listener.Options = listener.Options {
   idle_timeout: 15m,
   request_read_timeout: 30s,
   shutdown_timeout: 4s,
+
+  // This allows for a basket of some sixty items. The largest takes about 1 MB, but only a register
+  // that has signed in can make one.
+  memory_per_connection: 64 << 10,
 }
 
 // Why the server is closing a connection.
