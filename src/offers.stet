@@ -26,11 +26,7 @@ pub data Offer is Json { id: OfferId, audience: Audience, slots: List<Slot>, rew
   where not slots.is_empty(), "needs at least one slot"
 
 // What these items cost with no offers.
-pub fn shelf_total(items: [Item]) -> Yen {
-  claim result == items.sum(item => item.price)
-
-  items.sum(item => item.price)
-}
+pub fn shelf_total(items: [Item]) -> Yen { items.sum(item => item.price) }
 
 // What a bundle saves on items that would otherwise cost `shelf`.
 pub fn Reward.saving(self, shelf: Yen) -> Yen {

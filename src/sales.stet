@@ -42,6 +42,10 @@ pub type Sale {
 pub Sale is store.Row
 
 pub fn Sale.new(items: [Item], deals: [Deal], member: Card?, yen_per_point: Count) -> Sale {
+  // What can come back is just what was billed.
+  claim result.bill == pricing.price(items, deals) and result.kept == items
+  claim result.refunds.is_empty()
+
   bill = pricing.price(items, deals)
   Sale { member, bill, kept: items, deals: without_unused_coupons(deals, bill), yen_per_point }
 }
