@@ -25,3 +25,13 @@ SPEC.md is a short brief, so these were decided here. The owner may want otherwi
    of it.
 6. I keep just the points that the money I'm still out of pocket earns.
 7. A payment or refund that was confirmed is never lost, and trying again never records it twice.
+
+## Other rules
+- A basket has one member. To change the card, or anything after a total, cancel and send it again.
+- Another member's coupon is refused as unknown, so a reply doesn't give away whose it is.
+- Of several coupons for one offer, those shown first are spent first and given back last.
+- Coupons have no dates. One stops working when its offer leaves the catalog, though it still
+  counts in the returns of a sale that spent it.
+- A return has no deadline, and needs only the receipt and not the member's card.
+- A return's number only has to be new for its receipt. Sales and returns are numbered apart.
+- A canceled or abandoned sale or return leaves its number free.
