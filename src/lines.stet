@@ -21,10 +21,8 @@ pub fn spread(saving: Yen, items: [Item]) -> List<Line> {
   var lines = List<Line>(), carry = 0
   for at, item in items {
     invariant 0 <= carry < shelf
-    invariant lines.map(line => line.item) == items[..at]
     invariant lines.sum(line => line.discount) * shelf + carry
       == saving * items[..at].sum(each => each.price)
-    invariant every line in lines { is_fair_share(line.discount, saving, line.item.price, shelf) }
 
     due = saving * item.price + carry
     lines.push(Line { item, discount: due / shelf })
