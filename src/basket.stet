@@ -19,11 +19,23 @@ pub type Basket {
 pub fn Basket.new(id: TransactionId) -> Basket { Basket { id } }
 
 pub fn Basket.add(edit self, item: Item) {
+  claim succeeds == (old @items.size < 1_000)
+  claim self == if succeeds { Basket { ..old self, items: old @items + [item] } } else { old self }
+
   if @items.size >= max_items { fail Refusal.basket_full }
   @items.push(item)
 }
 
 pub fn Basket.void(edit self, sku: Sku) {
+  // One of the named product is taken out, and nothing else changes.
+  claim succeeds == (old @items).any(item => item.sku == sku)
+  claim self == Basket { ..old self, items: @items }
+  claim if succeeds {
+    any at, item in old @items { item.sku == sku and @items == (old @items).without(at) }
+  } else {
+    @items == old @items
+  }
+
   at = @items.find_where(item => item.sku == sku) else fail Refusal.not_scanned
   _ = @items.remove(at)
 }

@@ -157,6 +157,14 @@ test "a void takes out one item, and a refused request leaves the basket as it w
   })
 }
 
+test "a void takes the named product out of a basket, wherever it was scanned" {
+  (voided, total) = each(("salmon", 153), ("tuna", 183), ("bag", 330))
+  with_server(() => {
+    reply = send_all("east", "OPEN 1, SCAN salmon, SCAN tuna, SCAN bag, VOID {voided}, TOTAL")
+    expect last_line(reply) == "OK paying total={total} points=0"
+  })
+}
+
 // ## Paying
 
 test "a payment gives change, and its receipt survives a power failure" {
@@ -381,6 +389,21 @@ test "a return takes only what's still kept, and does nothing until it's refunde
     expect send_all("west", "RETURN 7 east/1, SCAN tuna, TOTAL, REFUND").starts_with("OK ready")
     expect send("west", "RETURN 7 east/1") == "ERR ready duplicate"
     expect send_all("west", "RETURN 8 east/1, SCAN tuna") == "ERR returning not_returnable"
+  })
+}
+
+test "a void takes the named product out of a return, wherever it was scanned" {
+  (voided, refund) = each(
+    ("salmon", "items=tuna,pudding refund=240 points=-2 coupons=c1"),
+    ("tuna", "items=salmon,pudding refund=270 points=-3 coupons=c1"),
+    ("pudding", "items=salmon,tuna refund=250 points=-2"),
+  )
+  with_sale(() => {
+    _ = send_all("west", "RETURN 7 east/1, SCAN salmon, SCAN tuna, SCAN pudding")
+    expect send("west", "VOID green-tea") == "ERR returning not_scanned"
+
+    receipt = send_all("west", "VOID {voided}, TOTAL, REFUND, RECEIPT east/1")
+    expect receipt.lines().has("REFUND west/7 {refund}")
   })
 }
 

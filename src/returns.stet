@@ -22,6 +22,15 @@ fn check_is_new(id: TransactionId, sale: Sale) {
 
 // Returns the item as it was sold, since the catalog may have changed it or dropped it.
 pub fn Return.add(edit self, sku: Sku) -> Item {
+  claim succeeds == (old @returned.count_of(sku) < sales.units(@sale.kept, sku))
+  claim if succeeds {
+    self == Return { ..old self, returned: old @returned + [sku] }
+      and result.sku == sku
+      and @sale.kept.has(result)
+  } else {
+    self == old self
+  }
+
   kept = @sale.kept.filter(item => item.sku == sku)
   item = kept.get(@returned.count(each => each == sku)) else fail Refusal.not_returnable
   @returned.push(sku)
@@ -29,6 +38,11 @@ pub fn Return.add(edit self, sku: Sku) -> Item {
 }
 
 pub fn Return.void(edit self, sku: Sku) {
+  // One of the named product is taken out, and nothing else changes.
+  claim succeeds == (old @returned).has(sku)
+  claim if succeeds { is_permutation(@returned + [sku], old @returned) } else { self == old self }
+  claim @id == old @id and @receipt == old @receipt and @sale == old @sale
+
   at = @returned.find(sku) else fail Refusal.not_scanned
   _ = @returned.remove(at)
 }

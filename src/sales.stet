@@ -148,4 +148,4 @@ fn without_items(items: [Item], skus: [Sku]) -> List<Item> {
   rest
 }
 
-spec fn units(items: [Item], sku: Sku) -> Int { items.count(item => item.sku == sku) }
+pub spec fn units(items: [Item], sku: Sku) -> Int { items.count(item => item.sku == sku) }
