@@ -54,6 +54,15 @@ pub fn run(edit stage: Stage, catalog: Catalog, command: Command) -> Reply {
     stage == old stage or (stage is :ready(_) and command is :pay(_) | :refund | :cancel)
   }
 
+  // **`REFUND` pays what `TOTAL` quoted.** Both replies show the quote of the one frozen return.
+  claim if succeeds and old stage is :returning(request) and stage is :refunding(frozen) {
+    frozen == request and result == reply.quote(frozen.quote())
+  }
+
+  claim if succeeds and old stage is :refunding(frozen) and command is :refund {
+    if frozen.quote() returns quoted { result == reply.refunded(quoted.refund) }
+  }
+
   step = match edit stage {
     :office => run_office(catalog, command)
     :ready(register) => run_ready(register, catalog, command)

@@ -416,6 +416,32 @@ test "when two registers refund one sale at once, only one quote is paid out" {
   })
 }
 
+test "a quote is stale even if the return that got in first refunded nothing" {
+  with_server(() => {
+    _ = send_all("east", "OPEN 1, SCAN salmon, SCAN salmon, SCAN salmon, TOTAL, PAY 350")
+    for client in ["east", "west"] {
+      expect last_line(send_all(client, "RETURN 7 east/1, SCAN salmon, TOTAL"))
+        == "OK refunding kept=360 refund=0 points=0"
+    }
+
+    expect send("east", "REFUND") == "OK ready refund=0 points=0"
+    expect send("west", "REFUND") == "ERR refunding stale"  // It would now come to 170.
+    expect send_all("west", "CANCEL, RETURN 7 east/1, SCAN salmon, TOTAL, REFUND")
+      == "OK ready refund=170 points=0"
+  })
+}
+
+test "when a register refunds one return on two connections at once, it's recorded once" {
+  with_sale(() => {
+    expect send("east-again", "HELLO {token_of("east")}") == "OK ready"
+    both = ["east", "east-again"]
+    for client in both { _ = send_all(client, "RETURN 7 east/1, SCAN tuna, TOTAL") }
+
+    replies = simulate(only: [], () => tasks.map(both, it => send(it, "REFUND")))
+    expect replies.sorted() == ["ERR refunding duplicate", "OK ready refund=70 points=-1"]
+  })
+}
+
 test "whatever fails, a return that's sent again is refunded just once" {
   with_sale(() => {
     _ = send_all("west", "RETURN 7 east/1, SCAN pudding, TOTAL")

@@ -10,6 +10,8 @@ pub type Return {
   sale: Sale,  // As it was when the return began.
   returned: List<Sku> = [],
 }
+  // All that has been scanned can come back.
+  claim every sku in @returned { @returned.count_of(sku) <= sales.units(@sale.kept, sku) }
 
 pub fn Return.new(id: TransactionId, receipt: TransactionId, sale: Sale) -> Return {
   check_is_new(id, sale)
@@ -48,6 +50,11 @@ pub fn Return.void(edit self, sku: Sku) {
 }
 
 pub fn Return.quote(self) -> Repricing {
+  claim succeeds == not @returned.is_empty()
+  claim if succeeds {
+    result.refund.id == @id and result.refund.returned == @returned
+  }
+
   if @returned.is_empty() { fail Refusal.nothing_scanned }
   var draft = copy @sale
   draft.take_back(@id, @returned)
@@ -56,6 +63,13 @@ pub fn Return.quote(self) -> Repricing {
 // Makes the quoted refund on the saved sale. If another return has got in first, the quote may be
 // wrong, and the register mustn't pay it out.
 pub fn Return.apply(self, edit saved: Sale) -> Refund {
+  // **A refund is the one that was quoted,** to the yen, the point and the coupon.
+  claim if succeeds and @quote() returns quoted { result == quoted.refund }
+  claim if succeeds { saved.refunds == old saved.refunds + [result] } else { saved == old saved }
+
+  // It's refused only if the sale has changed, or has this return already.
+  claim succeeds == (old saved == @sale and not @sale.refunds.any(refund => refund.id == @id))
+
   check_is_new(@id, saved)
   if saved != @sale { fail Refusal.stale }
   saved.take_back(@id, @returned).refund

@@ -130,6 +130,8 @@ pub fn State.record_sale(edit self, id: TransactionId, sale: Sale) {
 }
 
 pub fn State.record_return(edit self, request: Return) -> Refund {
+  claim if succeeds and request.quote() returns quoted { result == quoted.refund }
+
   var sale = @sale(request.receipt)
   refund = request.apply(edit sale)
   if sale.member is some(card) { @adjust_points(card, -refund.points) }
