@@ -269,6 +269,38 @@ test "a coupon is taken from its owner only, and once in a basket" {
   })
 }
 
+type CouponFate = unspent | spent | given_back | withdrawn
+
+test "whatever has become of another member's coupon, it looks like one that was never issued" {
+  fate = each(CouponFate.all)
+  with_coupon(() => {
+    expect send("office", "ENROLL ken") == "OK office"
+    sale = "OPEN 1, {pudding_with_coupon}, PAY 170"
+    match fate {
+      :unspent => {}
+      :spent => expect send_all("east", sale).starts_with("OK ready")
+      :given_back => {
+        refund = send_all("east", "{sale}, RETURN 2 east/1, SCAN pudding, TOTAL, REFUND")
+        expect refund.ends_with("coupons=c1")
+      }
+      :withdrawn => {
+        restart_with_catalog(samples.catalog_json.replace("dessert-coupon", "new-coupon"))
+        reconnect("west")
+      }
+    }
+
+    expect send("west", "OPEN 1") == "OK scanning"
+    for code in ["c1", "never-issued"] {
+      expect send("west", "COUPON {code}") == "ERR scanning needs_member"
+    }
+
+    expect send("west", "MEMBER ken") == "OK scanning balance=0"
+    for code in ["c1", "never-issued"] {
+      expect send("west", "COUPON {code}") == "ERR scanning unknown_coupon"
+    }
+  })
+}
+
 test "a payment spends the coupons that gave a discount, and no others" {
   with_coupon(() => {
     expect send_all("east", "OPEN 1, MEMBER hana, COUPON c1, SCAN bag, TOTAL, PAY 3")

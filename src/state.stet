@@ -93,10 +93,47 @@ pub fn State.issue(edit self, code: Code, owner: Card, offer: OfferId) {
 
 // This doesn't reserve the coupon, since then an abandoned basket would have to give it back.
 pub fn State.usable_coupon(self, code: Code, member: Card) -> Coupon {
+  // A member can use their own unspent coupons, and any other code is unknown to them.
+  claim if @coupons.row(code) is some(own) and own.owner == member {
+    if own.spent_on is none {
+      succeeds and result == Coupon { code, offer: own.offer }
+    } else {
+      fails Refusal.coupon_spent
+    }
+  } else {
+    fails Refusal.unknown_coupon
+  }
+
   issued = @coupons.get(code) else fail Refusal.unknown_coupon
   if issued.owner != member { fail Refusal.unknown_coupon }
   if issued.spent_on is not none { fail Refusal.coupon_spent }
   Coupon { code, offer: issued.offer }
+}
+
+// Nothing calls this. It's the proof that adding or changing someone else's coupon makes no
+// difference to what a member is told about any code.
+pub fn hides_others_coupons(
+  state: State,
+  member: Card,
+  asked: Code,
+  code: Code,
+  owner: Card,
+  offer: OfferId,
+  spent_on: TransactionId?,
+) -> Bool fails nothing {
+  claim result
+
+  if owner == member or state.coupons.get(code)?.owner == member { return true }
+  var changed = copy state
+
+  // allow(lost-edit): the changed state is only for comparing with the real one.
+  changed.coupons.put(code, IssuedCoupon { owner, offer, spent_on })
+  outcome_of(() => state.usable_coupon(asked, member))
+    == outcome_of(() => changed.usable_coupon(asked, member))
+}
+
+fn outcome_of<T: Copy + Owned>(ask: fn() -> T fails Refusal) -> Outcome<T> {
+  :accepted(ask() catch reason { return :refused(reason) })
 }
 
 fn State.set_spent_on(edit self, code: Code, sale: TransactionId?) {
