@@ -1,6 +1,6 @@
 // Prices a basket. Sales and returns both come here, so they can't disagree.
 import server/store
-import ./lines { Line, spread }
+import ./lines { is_fair_share, Line, spread }
 import ./names { Code, OfferId, Tag }
 import ./offers { Item, Offer, shelf_total, Slot, Yen }
 
@@ -33,21 +33,36 @@ pub fn price(items: [Item], deals: [Deal]) -> Bill {
       == copies(items, item)
   }
 
-  // Every bundle is one that the customer was entitled to, with that offer's saving.
+  // Every bundle fills the slots of one of the deals, and has that deal's saving.
   claim every bundle in result.bundles {
     any deal in deals { is_earned(bundle, deal) }
+  }
+
+  // **A coupon makes one bundle at most.**
+  claim every code: Code {
+    result.bundles.count(bundle => bundle.coupon == code)
+      <= deals.count(deal => deal.coupon == code)
   }
 
   claim result.total <= items.sum(item => item.price)
 
   var pool = copy items, bundles = List<Bundle>(), total = shelf_total(items)
-  for deal in deals {
+  for turn, deal in deals {
+    invariant every code: Code {
+      bundles.count(made => made.coupon == code) <= deals[..turn].count(each => each.coupon == code)
+    }
+
     invariant is_accounted_for(items, bundles, pool, total)
     invariant every made in bundles {
       any each in deals { is_earned(made, each) }
     }
 
     loop {
+      invariant every code: Code {
+        bundles.count(made => made.coupon == code)
+          <= deals[..turn].count(each => each.coupon == code)
+      }
+
       invariant is_accounted_for(items, bundles, pool, total)
       invariant every made in bundles {
         any each in deals { is_earned(made, each) }
@@ -94,6 +109,7 @@ fn fill_slots(edit pool: List<Item>, edit picked: List<Item>, slots: [Slot]) -> 
   claim is_permutation(pool + picked, old pool + old picked)
   claim if result {
     picked.size == old picked.size + slots.sum(slot => slot.count)
+      and every slot in slots { picked.count(item => item.tags.has(slot.tag)) >= slot.count }
   }
 
   claim if old picked.is_empty() {
@@ -143,6 +159,10 @@ pub spec fn is_earned(bundle: Bundle, deal: Deal) -> Bool {
     and bundle.coupon == deal.coupon
     and bundle.lines.size == deal.offer.slots.sum(slot => slot.count)
     and every line in bundle.lines { fits_a_slot(line.item, deal.offer.slots) }
+    and every slot in deal.offer.slots {
+      bundle.lines.count(line => line.item.tags.has(slot.tag)) >= slot.count
+    }
+    and every line in bundle.lines { is_fair_share(line.discount, saving, line.item.price, shelf) }
     and saving > 0
     and gives_reward
 }
