@@ -1,4 +1,6 @@
 // Prices a basket. Sales and returns both come here, so they can't disagree.
+part proofs/pricing
+
 import server/store
 import ./lines { is_fair_share, Line, spread }
 import ./names { Code, OfferId, Tag }
@@ -92,9 +94,19 @@ fn take_bundle(edit pool: List<Item>, deal: Deal) -> Bundle? {
     is_permutation(pool, old pool)
   }
 
+  // It makes a bundle just when one would save something, and makes it of the dearest items.
+  claim if fits_one_slot_each(old pool, deal.offer.slots) {
+    (result is not none) == can_save(deal.offer, old pool)
+      and if result is some(bundle) { are_dearest(bundle.items(), pool, deal.offer.slots) }
+  }
+
   var picked = List<Item>()
   if fill_slots(edit pool, edit picked, deal.offer.slots) {
     saving = deal.offer.reward.saving(shelf_total(picked))
+    prove every item: Item {
+      copies(pool, item) + copies(picked, item) == copies(old pool, item)
+    }
+
     if saving > 0 {
       return Bundle { offer: deal.offer.id, coupon: deal.coupon, lines: spread(saving, picked) }
     }
@@ -108,22 +120,77 @@ fn take_bundle(edit pool: List<Item>, deal: Deal) -> Bundle? {
 fn fill_slots(edit pool: List<Item>, edit picked: List<Item>, slots: [Slot]) -> Bool {
   claim is_permutation(pool + picked, old pool + old picked)
   claim if result {
-    picked.size == old picked.size + slots.sum(slot => slot.count)
-      and every slot in slots { picked.count(item => item.tags.has(slot.tag)) >= slot.count }
+    picked.size == old picked.size + slots.sum(slot => slot.count) and can_fill(slots, picked)
   }
 
   claim if old picked.is_empty() {
     every item in picked { fits_a_slot(item, slots) }
   }
 
-  for slot in slots {
-    for _ in 0..slot.count {
-      at = find_dearest(pool, slot.tag) else return false
-      picked.push(pool.remove(at))
+  spec is_plain = old picked.is_empty() and fits_one_slot_each(old pool, slots)
+  claim if is_plain { result == can_fill(slots, old pool) }
+  claim if is_plain and result {
+    value(picked) == slots.sum(slot => best_value(old pool, slot.tag, slot.count))
+      and are_dearest(picked, pool, slots)
+  }
+
+  for done, slot in slots {
+    invariant is_permutation(pool + picked, old pool + old picked)
+    invariant can_fill(slots[..done], picked)
+    invariant if is_plain {
+      every item in picked { fits_a_slot(item, slots[..done]) }
     }
+
+    invariant if is_plain {
+      every item in picked {
+        every later in done..slots.size { not item.tags.has(slots[later].tag) }
+      }
+    }
+
+    invariant if is_plain { can_fill(slots[..done], old pool) }
+    invariant if is_plain {
+      value(picked) == slots[..done].sum(each => best_value(old pool, each.tag, each.count))
+    }
+
+    invariant if is_plain { are_dearest(picked, pool, slots) }
+
+    taken = take_dearest(edit pool, slot)
+    prove if is_plain and taken.size == slot.count {
+      value(taken) == best_value(old pool, slot.tag, slot.count)
+    } by {
+      value_of_dearest(old pool, taken, pool + picked, slot)
+    }
+
+    is_filled = taken.size == slot.count
+    picked.append(taken)
+    if not is_filled { return false }
   }
 
   true
+}
+
+// Takes as many items as the slot asks for, or all that fit if there are fewer.
+fn take_dearest(edit pool: List<Item>, slot: Slot) -> List<Item> {
+  claim is_permutation(pool + result, old pool)
+  claim result.size == min(slot.count, (old pool).count(item => item.tags.has(slot.tag)))
+  claim every item in result { item.tags.has(slot.tag) }
+  claim every item in result {
+    every other in pool {
+      if other.tags.has(slot.tag) { ranks_first(item, other) }
+    }
+  }
+
+  var taken = List<Item>()
+  for done in 0..slot.count {
+    invariant taken.size == done and is_permutation(pool + taken, old pool)
+    invariant pool.count(item => item.tags.has(slot.tag)) + done
+      == (old pool).count(item => item.tags.has(slot.tag))
+
+    at = find_dearest(pool, slot.tag) else break
+    taken.push(pool.remove(at))
+  }
+
+  taken
 }
 
 // The dearest items save the customer most. Ties go by product code, so that the order of scanning
@@ -176,4 +243,57 @@ spec fn is_accounted_for(items: [Item], bundles: [Bundle], pool: [Item], total: 
       bundles.sum(bundle => copies_in_bundle(bundle, item)) + copies(pool, item)
         == copies(items, item)
     }
+}
+
+spec fn Bundle.items(self) -> [Item] { @lines.map(line => line.item) }
+
+// The catalog refuses an offer for which this is false.
+pub spec fn fits_one_slot_each(items: [Item], slots: [Slot]) -> Bool {
+  every item in items {
+    every second in 0..slots.size {
+      every first in 0..second {
+        not (item.tags.has(slots[first].tag) and item.tags.has(slots[second].tag))
+      }
+    }
+  }
+}
+
+spec fn ranks_first(item: Item, other: Item) -> Bool {
+  item.price > other.price or (item.price == other.price and item.sku <= other.sku)
+}
+
+// No item that was passed over should have had the place of one that was picked.
+spec fn are_dearest(picked: [Item], others: [Item], slots: [Slot]) -> Bool {
+  every slot in slots {
+    every item in picked {
+      every other in others {
+        if item.tags.has(slot.tag) and other.tags.has(slot.tag) { ranks_first(item, other) }
+      }
+    }
+  }
+}
+
+spec fn can_fill(slots: [Slot], items: [Item]) -> Bool {
+  every slot in slots { items.count(item => item.tags.has(slot.tag)) >= slot.count }
+}
+
+// The most that any `count` of the items with this tag are worth. It tries every choice, so it
+// doesn't share the code's idea of how to find them.
+spec fn best_value(items: [Item], tag: Tag, count: Int) -> Int {
+  if count <= 0 { return 0 }
+  last = items.last() else return 0
+  rest = items[..items.size - 1]
+  if not last.tags.has(tag) { return best_value(rest, tag, count) }
+  max(best_value(rest, tag, count), last.price + best_value(rest, tag, count - 1))
+}
+
+// Whether a bundle of this offer can be made from these items, and would save something.
+spec fn can_save(offer: Offer, items: [Item]) -> Bool {
+  shelf = offer.slots.sum(slot => best_value(items, slot.tag, slot.count))
+  saves = match offer.reward {
+    :price(together) => together < shelf
+    :off(amount) => amount > 0 and shelf > 0
+  }
+
+  can_fill(offer.slots, items) and saves
 }
