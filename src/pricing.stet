@@ -40,44 +40,54 @@ pub fn price(items: [Item], deals: [Deal]) -> Bill {
     any deal in deals { is_earned(bundle, deal) }
   }
 
+  // **Deals apply in the stated order,** each for as long as it can save something.
+  spec slots_are_apart = every deal in deals { fits_one_slot_each(items, deal.offer.slots) }
+  claim if slots_are_apart { follows_order(deals, result.bundles, result.singles) }
+
+  // Nobody pays shelf prices for items that one of their repeating deals would make cheaper.
+  claim if slots_are_apart { misses_no_bundle(deals, result.singles) }
+
   // **A coupon makes one bundle at most.**
-  claim every code: Code {
-    result.bundles.count(bundle => bundle.coupon == code)
-      <= deals.count(deal => deal.coupon == code)
-  }
+  claim uses_coupons_once(deals, result.bundles)
 
   claim result.total <= items.sum(item => item.price)
 
   var pool = copy items, bundles = List<Bundle>(), total = shelf_total(items)
   for turn, deal in deals {
-    invariant every code: Code {
-      bundles.count(made => made.coupon == code) <= deals[..turn].count(each => each.coupon == code)
-    }
-
     invariant is_accounted_for(items, bundles, pool, total)
     invariant every made in bundles {
       any each in deals { is_earned(made, each) }
     }
 
-    loop {
-      invariant every code: Code {
-        bundles.count(made => made.coupon == code)
-          <= deals[..turn].count(each => each.coupon == code)
-      }
+    invariant uses_coupons_once(deals[..turn], bundles)
+    invariant if slots_are_apart { is_in_order_so_far(deals, turn, bundles, pool) }
 
+    loop {
       invariant is_accounted_for(items, bundles, pool, total)
       invariant every made in bundles {
         any each in deals { is_earned(made, each) }
       }
 
-      bundle = take_bundle(edit pool, deal) else break
+      invariant uses_coupons_once(deals[..turn], bundles)
+      invariant if slots_are_apart { is_in_order_so_far(deals, turn, bundles, pool) }
+
+      spec before = pool
+      proof if slots_are_apart { part_fits_too(items, pool, deal.offer.slots) }
+      bundle = take_bundle(edit pool, deal) else {
+        proof if slots_are_apart { turn_ends(deals, turn, bundles, before, pool) }
+        break
+      }
+
+      proof if slots_are_apart { bundle_is_next(deals, turn, bundles, bundle, before, pool) }
       total -= bundle.saving()
       bundles.push(bundle)
       if deal.coupon is not none { break }
     }
   }
 
+  spec unsorted = pool
   pool.sort_by(item => item.sku)
+  proof if slots_are_apart { all_turns_ended(deals, bundles, unsorted, pool) }
   Bill { bundles, singles: pool, total }
 }
 
@@ -93,6 +103,8 @@ fn take_bundle(edit pool: List<Item>, deal: Deal) -> Bundle? {
   } else {
     is_permutation(pool, old pool)
   }
+
+  claim if result is some(bundle) { is_permutation(bundle.items() + pool, old pool) }
 
   // It makes a bundle just when one would save something, and makes it of the dearest items.
   claim if fits_one_slot_each(old pool, deal.offer.slots) {
@@ -127,9 +139,9 @@ fn fill_slots(edit pool: List<Item>, edit picked: List<Item>, slots: [Slot]) -> 
     every item in picked { fits_a_slot(item, slots) }
   }
 
-  spec is_plain = old picked.is_empty() and fits_one_slot_each(old pool, slots)
-  claim if is_plain { result == can_fill(slots, old pool) }
-  claim if is_plain and result {
+  spec slots_are_apart = old picked.is_empty() and fits_one_slot_each(old pool, slots)
+  claim if slots_are_apart { result == can_fill(slots, old pool) }
+  claim if slots_are_apart and result {
     value(picked) == slots.sum(slot => best_value(old pool, slot.tag, slot.count))
       and are_dearest(picked, pool, slots)
   }
@@ -137,25 +149,25 @@ fn fill_slots(edit pool: List<Item>, edit picked: List<Item>, slots: [Slot]) -> 
   for done, slot in slots {
     invariant is_permutation(pool + picked, old pool + old picked)
     invariant can_fill(slots[..done], picked)
-    invariant if is_plain {
+    invariant if slots_are_apart {
       every item in picked { fits_a_slot(item, slots[..done]) }
     }
 
-    invariant if is_plain {
+    invariant if slots_are_apart {
       every item in picked {
         every later in done..slots.size { not item.tags.has(slots[later].tag) }
       }
     }
 
-    invariant if is_plain { can_fill(slots[..done], old pool) }
-    invariant if is_plain {
+    invariant if slots_are_apart { can_fill(slots[..done], old pool) }
+    invariant if slots_are_apart {
       value(picked) == slots[..done].sum(each => best_value(old pool, each.tag, each.count))
     }
 
-    invariant if is_plain { are_dearest(picked, pool, slots) }
+    invariant if slots_are_apart { are_dearest(picked, pool, slots) }
 
     taken = take_dearest(edit pool, slot)
-    prove if is_plain and taken.size == slot.count {
+    prove if slots_are_apart and taken.size == slot.count {
       value(taken) == best_value(old pool, slot.tag, slot.count)
     } by {
       value_of_dearest(old pool, taken, pool + picked, slot)
@@ -215,6 +227,7 @@ spec fn fits_a_slot(item: Item, slots: [Slot]) -> Bool {
 }
 
 pub spec fn is_earned(bundle: Bundle, deal: Deal) -> Bool {
+  opaque
   shelf = bundle.lines.sum(line => line.item.price)
   saving = bundle.lines.sum(line => line.discount)
   gives_reward = match deal.offer.reward {
@@ -289,6 +302,7 @@ spec fn best_value(items: [Item], tag: Tag, count: Int) -> Int {
 
 // Whether a bundle of this offer can be made from these items, and would save something.
 spec fn can_save(offer: Offer, items: [Item]) -> Bool {
+  opaque
   shelf = offer.slots.sum(slot => best_value(items, slot.tag, slot.count))
   saves = match offer.reward {
     :price(together) => together < shelf
@@ -296,4 +310,35 @@ spec fn can_save(offer: Offer, items: [Item]) -> Bool {
   }
 
   can_fill(offer.slots, items) and saves
+}
+
+spec fn items_on(bundles: [Bundle], singles: [Item]) -> [Item] {
+  bundles.flat_map(bundle => bundle.items()) + singles
+}
+
+// Reads a bill from the top. If the first deal can save anything on its items, the first bundle has
+// to be that deal's. Only when it can't, or its coupon has been used, does the next deal get a
+// turn.
+pub spec fn follows_order(deals: [Deal], bundles: [Bundle], singles: [Item]) -> Bool {
+  decreases deals.size + bundles.size
+
+  deal = deals.first() else return bundles.is_empty()
+  if not can_save(deal.offer, items_on(bundles, singles)) {
+    return follows_order(deals[1..], bundles, singles)
+  }
+
+  bundle = bundles.first() else return false
+  is_earned(bundle, deal)
+    and are_dearest(bundle.items(), items_on(bundles[1..], singles), deal.offer.slots)
+    and follows_order(if deal.coupon is none { deals } else { deals[1..] }, bundles[1..], singles)
+}
+
+spec fn misses_no_bundle(deals: [Deal], singles: [Item]) -> Bool {
+  every deal in deals { deal.coupon is not none or not can_save(deal.offer, singles) }
+}
+
+spec fn uses_coupons_once(deals: [Deal], bundles: [Bundle]) -> Bool {
+  every code: Code {
+    bundles.count(bundle => bundle.coupon == code) <= deals.count(deal => deal.coupon == code)
+  }
 }
