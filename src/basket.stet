@@ -1,8 +1,9 @@
 // A basket that's being scanned. It belongs to its connection and is never saved, so abandoning it
 // leaves no trace.
 import ./catalog { Catalog, Coupon }
-import ./names { Card, Sku, TransactionId }
+import ./names { Card, Code, Sku, TransactionId }
 import ./offers { Item }
+import ./pricing
 import ./refusal { Refusal }
 import ./sales { Sale }
 
@@ -15,6 +16,8 @@ pub type Basket {
   pub readonly member: Card? = none,
   coupons: List<Coupon> = [],
 }
+  claim every code: Code { @coupons.count(coupon => coupon.code == code) <= 1 }
+  claim @member is not none or @coupons.is_empty()
 
 pub fn Basket.new(id: TransactionId) -> Basket { Basket { id } }
 
@@ -46,13 +49,41 @@ pub fn Basket.set_member(edit self, card: Card) {
 }
 
 pub fn Basket.add_coupon(edit self, coupon: Coupon) {
+  proved require @member is not none
+  claim self
+    == if succeeds { Basket { ..old self, coupons: old @coupons + [coupon] } } else { old self }
+
   if @coupons.any(shown => shown.code == coupon.code) { fail Refusal.duplicate }
   if @coupons.size >= max_coupons { fail Refusal.basket_full }
   @coupons.push(coupon)
 }
 
 pub fn Basket.total(self, catalog: Catalog) -> Sale {
+  proved require @is_from(catalog)
+  claim succeeds == not @items.is_empty()
+  claim if succeeds { result.kept == @items and result.member == @member }
+
+  // The bill follows the chain's order, through all that this customer is entitled to.
+  claim if succeeds {
+    pricing.follows_order(
+      catalog.deals(@items, @member is not none, @coupons),
+      result.bill.bundles,
+      result.bill.singles,
+    )
+  }
+
+  // No coupon makes two bundles.
+  claim if succeeds {
+    every code: Code {
+      result.bill.bundles.count(bundle => bundle.coupon == code) <= 1
+    }
+  }
+
   if @items.is_empty() { fail Refusal.nothing_scanned }
   deals = catalog.deals(@items, @member is not none, @coupons)
   Sale(@items, deals, @member, catalog.yen_per_point)
+}
+
+pub spec fn Basket.is_from(self, catalog: Catalog) -> Bool {
+  every item in @items { catalog.sells(item) }
 }

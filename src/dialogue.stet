@@ -38,10 +38,18 @@ pub fn Stage.word(self) -> Str {
   }
 }
 
+// An open basket only has the catalog's items, at the catalog's prices.
+pub spec fn Stage.is_from(self, catalog: Catalog) -> Bool {
+  self is not :scanning(basket) or basket.is_from(catalog)
+}
+
 // `next` is none if the stage stays the same.
 data Step { reply: Reply = Reply {}, next: Stage? = none }
 
 pub fn run(edit stage: Stage, catalog: Catalog, command: Command) -> Reply {
+  proved require stage.is_from(catalog)
+  claim stage.is_from(catalog)
+
   // **An abandoned basket leaves no trace.** A register saves nothing, except by paying a total or
   // refunding a quote.
   spec may_save = old stage is :office
@@ -117,6 +125,8 @@ fn run_query(command: Command) -> Step {
 }
 
 fn run_scanning(edit basket: Basket, catalog: Catalog, command: Command) -> Step {
+  proved require basket.is_from(catalog)
+
   match command {
     :scan(sku) => {
       product = catalog.product(sku)

@@ -262,11 +262,13 @@ spec fn Bundle.items(self) -> [Item] { @lines.map(line => line.item) }
 
 // The catalog refuses an offer for which this is false.
 pub spec fn fits_one_slot_each(items: [Item], slots: [Slot]) -> Bool {
-  every item in items {
-    every second in 0..slots.size {
-      every first in 0..second {
-        not (item.tags.has(slots[first].tag) and item.tags.has(slots[second].tag))
-      }
+  every item in items { fits_one_slot(item.tags, slots) }
+}
+
+pub spec fn fits_one_slot(tags: [Tag], slots: [Slot]) -> Bool {
+  every second in 0..slots.size {
+    every first in 0..second {
+      not (tags.has(slots[first].tag) and tags.has(slots[second].tag))
     }
   }
 }

@@ -45,6 +45,8 @@ pub fn Sale.new(items: [Item], deals: [Deal], member: Card?, yen_per_point: Coun
   // What can come back is just what was billed.
   claim result.bill == pricing.price(items, deals) and result.kept == items
   claim result.refunds.is_empty()
+    and result.member == member
+    and result.yen_per_point == yen_per_point
 
   bill = pricing.price(items, deals)
   Sale { member, bill, kept: items, deals: without_unused_coupons(deals, bill), yen_per_point }

@@ -38,6 +38,8 @@ fn converse(edit connection: listener.Connection, access: Access, catalog: Catal
   var stage = dialogue.first_stage(caller)
   connection.send("OK {stage.word()}\n")
   loop {
+    invariant stage.is_from(catalog)
+
     reply = respond(edit stage, catalog, next_line(edit connection))
     connection.send("{reply}\n")
   }
@@ -49,6 +51,9 @@ fn next_line(edit connection: listener.Connection) -> List<u8> {
 }
 
 fn respond(edit stage: Stage, catalog: Catalog, line: [u8]) -> Text fails Goodbye {
+  proved require stage.is_from(catalog)
+  claim stage.is_from(catalog)
+
   reply = {
     command = protocol.parse(line) else fail Goodbye.unknown_command
     dialogue.run(edit stage, catalog, command)
