@@ -51,6 +51,7 @@ pub fn price(items: [Item], deals: [Deal]) -> Bill {
   claim uses_coupons_once(deals, result.bundles)
 
   claim result.total <= items.sum(item => item.price)
+  claim if items.is_empty() { result.bundles.is_empty() }
 
   var pool = copy items, bundles = List<Bundle>(), total = shelf_total(items)
   for turn, deal in deals {
@@ -88,6 +89,10 @@ pub fn price(items: [Item], deals: [Deal]) -> Bill {
   spec unsorted = pool
   pool.sort_by(item => item.sku)
   proof if slots_are_apart { all_turns_ended(deals, bundles, unsorted, pool) }
+  prove if bundles.first() is some(first) {
+    first.lines.size > 0 and copies_in_bundle(first, first.lines[0].item) > 0
+  }
+
   Bill { bundles, singles: pool, total }
 }
 

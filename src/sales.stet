@@ -48,12 +48,18 @@ pub fn Sale.new(items: [Item], deals: [Deal], member: Card?, yen_per_point: Coun
     and result.member == member
     and result.yen_per_point == yen_per_point
 
+  // It spends just the coupons that gave a discount, and keeps every other deal for its returns.
+  claim every code: Code { result.holds(code) == has_coupon(result.bill, code) }
+  claim result.deals == deals.filter(deal => deal.coupon is not some(code) or result.holds(code))
+
   bill = pricing.price(items, deals)
   Sale { member, bill, kept: items, deals: without_unused_coupons(deals, bill), yen_per_point }
 }
 
 // A coupon that gave no discount stays with the member, so it mustn't count in a later repricing.
 fn without_unused_coupons(deals: [Deal], bill: Bill) -> List<Deal> {
+  claim result == deals.filter(deal => deal.coupon is not some(code) or has_coupon(bill, code))
+
   used = Set.of(bill.coupons())
   deals.filter(deal => deal.coupon is not some(code) or used.has(code))
 }
@@ -75,7 +81,11 @@ fn Sale.points_for(self, yen: Yen) -> Size {
 pub fn Sale.points(self) -> Size { @points_for(@out_of_pocket()) }
 
 // The coupons that this sale has spent, and hasn't given back.
-pub fn Sale.coupons(self) -> List<Code> { @deals.filter_map(deal => deal.coupon) }
+pub fn Sale.coupons(self) -> List<Code> {
+  claim every code: Code { result.has(code) == @holds(code) }
+
+  @deals.filter_map(deal => deal.coupon)
+}
 
 // ## Returns
 
@@ -87,6 +97,10 @@ pub fn Sale.take_back(edit self, id: TransactionId, returned: [Sku]) -> Repricin
   claim if fails { identical(self, old self) }
   claim if succeeds {
     @bill == old @bill
+      and @member == old @member
+      and @yen_per_point == old @yen_per_point
+      and result.refund.id == id
+      and result.refund.returned == returned
       and @refunds == old @refunds + [result.refund]
       and result.kept == pricing.price(@kept, old @deals)
       and result.refund.yen == max(old @out_of_pocket() - result.kept.total, 0)
@@ -103,6 +117,39 @@ pub fn Sale.take_back(edit self, id: TransactionId, returned: [Sku]) -> Repricin
 
   // The customer never ends up having paid more than the shelf prices of what they keep.
   claim if succeeds { @out_of_pocket() <= @kept.sum(item => item.price) }
+
+  // **A coupon comes back** just when no kept item uses it, and the payment covers the kept items.
+  claim if succeeds {
+    every code: Code {
+      result.refund.coupons.has(code)
+        == ((old self).holds(code)
+          and not has_coupon(result.kept, code)
+          and result.kept.total <= old @out_of_pocket())
+    }
+  }
+
+  // The sale holds on to the rest, and to every other deal, in the same order.
+  claim if succeeds {
+    every code: Code {
+      @holds(code) == ((old self).holds(code) and not result.refund.coupons.has(code))
+    }
+  }
+
+  claim if succeeds {
+    @deals == (old @deals).filter(deal => deal.coupon is not some(code) or @holds(code))
+  }
+
+  // Nobody has a coupon back while it still discounts an item, or loses one by returning
+  // everything.
+  claim if succeeds {
+    every code: Code {
+      if has_coupon(result.kept, code) { @holds(code) }
+    }
+  }
+
+  claim if succeeds and @kept.is_empty() {
+    every code: Code { not @holds(code) }
+  }
 
   kept = without_items(@kept, returned)
   bill = pricing.price(kept, @deals)
@@ -151,3 +198,11 @@ fn without_items(items: [Item], skus: [Sku]) -> List<Item> {
 }
 
 pub spec fn units(items: [Item], sku: Sku) -> Int { items.count(item => item.sku == sku) }
+
+pub spec fn Sale.holds(self, code: Code) -> Bool {
+  any deal in @deals { deal.coupon == code }
+}
+
+spec fn has_coupon(bill: Bill, code: Code) -> Bool {
+  any bundle in bill.bundles { bundle.coupon == code }
+}

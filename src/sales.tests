@@ -50,6 +50,13 @@ test "a coupon moves to a kept item if it can, and otherwise goes back to the me
   expect sale.coupons().is_empty()
 }
 
+test "of several coupons for one offer, those shown first are spent first and given back last" {
+  var sale = sell("pudding daifuku", coupons: "c a b")
+  expect sale.coupons() == [Code("c"), Code("a")]
+  expect give_back(edit sale, "pudding").coupons == [Code("a")]
+  expect give_back(edit sale, "daifuku").coupons == [Code("c")]
+}
+
 test "a coupon stays spent while the customer keeps more than they've paid for" {
   var items = items_of("salmon salmon salmon pudding")
   items[3].price = 50  // The coupon makes it free.
