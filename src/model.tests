@@ -3,6 +3,7 @@
 import ./catalog { Catalog, CatalogFile, Coupon, Product }
 import ./names { Card, Code, Number, OfferId, Register, Sku, Tag, TransactionId }
 import ./offers { Audience, Offer, Slot }
+import ./reply
 import ./sales { Sale }
 
 // There are six products, two of each kind. The even ones are also tagged "new", across the kinds.
@@ -37,41 +38,89 @@ fn tags_of(product: Int) -> List<Text> {
   if product % 2 == 0 { ["kind-{product / 2}", "new"] } else { ["kind-{product / 2}"] }
 }
 
+// The codes of the coupons that are shown for an offer, in the order that they're shown. That isn't
+// their sorted order.
+fn World.shown(self, index: Int) -> List<Text> {
+  offer = @offers[index]
+  count = if @is_member and offer.audience is :coupon { offer.coupons } else { 0 }
+  List.filled_by(count, n => "{index}-{9 - n}")
+}
+
 // ## The model
 
-data Priced { total: Int, coupons_used: List<Int> }
+// `rows` is the bill as a register is sent it.
+data Priced { total: Int = 0, rows: List<Text> = [], bundles: Int = 0, coupons: List<Text> = [] }
 
-// `units` has a count for each product, and `coupons` has one for each offer.
-fn plain_price(world: World, units: [Int], coupons: [Int]) -> Priced {
-  var left = copy units, total = 0, coupons_used = List.filled(world.offers.size, 0)
+// `units` has a count for each product, and `coupons` has the codes that may be used.
+fn plain_price(world: World, units: [Int], coupons: [Text]) -> Priced {
+  var left = copy units, bill = Priced {}
   dearest_first = List.filled_by(6, it => it).sorted_by(product => -world.price(product))
   for index, offer in world.offers {
     if offer.audience is not :everyone and not world.is_member { continue }
-    while offer.audience is not :coupon or coupons_used[index] < coupons[index] {
-      var after = copy left, shelf = 0, missing = 0
+    var codes = world.shown(index).filter(code => coupons.has(code))
+    while offer.audience is not :coupon or not codes.is_empty() {
+      var after = copy left, picked = List<Int>(), missing = 0
       for (tag, count) in offer.slots() {
         var needed = count
         for product in dearest_first.filter(it => tags_of(it).has(tag)) {
           taken = min(needed, after[product])
           after[product] -= taken
           needed -= taken
-          shelf += taken * world.price(product)
+          picked.grow_by(taken, product)
         }
 
         missing += needed
       }
 
+      shelf = picked.sum(product => world.price(product))
       cost = if offer.is_fixed_price { offer.amount() } else { max(shelf - offer.amount(), 0) }
       if missing > 0 or cost >= shelf { break }
       left = after
-      total += cost
-      if offer.audience is :coupon { coupons_used[index] += 1 }
+      code: Text? = if offer.audience is :coupon { codes.remove(0) } else { none }
+      bill.add_bundle(world, index, code, picked, shelf - cost)
     }
   }
 
-  for product, count in left { total += count * world.price(product) }
+  for product, count in left {
+    for _ in 0..count { bill.add_line(world, product, 0, "") }
+  }
 
-  Priced { total, coupons_used }
+  bill
+}
+
+fn Priced.add_bundle(
+  edit self,
+  world: World,
+  offer: Int,
+  coupon: Text?,
+  picked: [Int],
+  saving: Int,
+) {
+  @bundles += 1
+  var heading = "BUNDLE {@bundles} offer=offer-{offer} saving={saving}"
+  if coupon is some(code) {
+    heading.add(" coupon={code}")
+    @coupons.push(code)
+  }
+
+  @rows.push(heading)
+
+  // The lines so far have their proportion of the saving, rounded down.
+  shelf = picked.sum(product => world.price(product))
+  var given = 0
+  for at, product in picked {
+    due = saving * picked[..at + 1].sum(it => world.price(it)) / shelf
+    @add_line(world, product, due - given, " bundle={@bundles}")
+    given = due
+  }
+}
+
+fn Priced.add_line(edit self, world: World, product: Int, discount: Int, ending: Str) {
+  price = world.price(product)
+  @total += price - discount
+  @rows.push(
+    "LINE product-{product} price={price} discount={discount} net={price - discount}{ending}"
+  )
 }
 
 // ## The real thing
@@ -96,11 +145,8 @@ fn real_sale(world: World, scanned: [ProductIndex]) -> Sale {
       reward: if offer.is_fixed_price { :price(offer.amount()) } else { :off(offer.amount()) },
     })
 
-    if world.is_member and offer.audience is :coupon {
-      for n in 0..offer.coupons {
-        coupons.push(Coupon { code: Code("{index}-{n}"), offer: id })
-      }
-    }
+    // Coupons for later offers are shown first, which mustn't change the order of the offers.
+    coupons = world.shown(index).map(code => Coupon { code: Code(code), offer: id }) + coupons
   }
 
   on_sale = Catalog(CatalogFile { yen_per_point: 30, products, offers: chain_offers })
@@ -108,6 +154,8 @@ fn real_sale(world: World, scanned: [ProductIndex]) -> Sale {
   member: Card? = if world.is_member { Card("hana") } else { none }
   Sale(items, on_sale.deals(items, world.is_member, coupons), member, 30)
 }
+
+fn texts(codes: [Code]) -> List<Text> { codes.map(code => "{code}") }
 
 // Each unit is bought, and then comes back on one of four visits.
 type Visit = Int where 0 <= it < 4
@@ -118,10 +166,12 @@ test "a sale and its returns agree with the model" (
 ) {
   var sale = real_sale(world, units.map(unit => unit.0))
   var kept = List.filled_by(6, product => units.count(unit => unit.0 == product))
-  sold = plain_price(world, kept, world.offers.map(offer => Int(offer.coupons)))
-  var paid = sold.total, coupons = copy sold.coupons_used
+  shown = List.filled_by(world.offers.size, index => world.shown(index)).flat_map(it => it)
+  sold = plain_price(world, kept, shown)
+  var paid = sold.total, coupons = copy sold.coupons
   expect sale.bill.total == paid
-  expect sale.coupons().size == coupons.sum()
+  expect reply.total(sale).rows == sold.rows
+  expect texts(sale.coupons()) == coupons
 
   for visit in 0..4 {
     returned = units.filter(unit => unit.1 == visit).map(unit => unit.0)
@@ -129,17 +179,20 @@ test "a sale and its returns agree with the model" (
 
     repriced = plain_price(world, kept, coupons)
     paid_before = paid
-    coupons_before = coupons.sum()
+    coupons_before = copy coupons
     if repriced.total <= paid {
       paid = repriced.total
-      coupons = repriced.coupons_used
+      coupons = repriced.coupons
     }
 
     id = TransactionId { register: Register("east"), number: Number("{visit}") }
     outcome = sale.take_back(id, returned.map(product => sku_of(product)))
     expect outcome.kept.total == repriced.total
     expect outcome.refund.yen == paid_before - paid
-    expect outcome.refund.coupons.size == coupons_before - coupons.sum()
+    expect reply.quote(outcome).rows == repriced.rows
+    expect texts(outcome.refund.coupons) == coupons_before.filter(code => not coupons.has(code))
+    expect texts(sale.coupons()) == coupons
+    expect outcome.refund.points == if world.is_member { paid_before / 30 - paid / 30 } else { 0 }
     expect sale.points() == if world.is_member { paid / 30 } else { 0 }
   }
 
