@@ -67,6 +67,8 @@ pub fn Return.apply(self, edit saved: Sale) -> Refund {
   claim if succeeds and @quote() returns quoted { result == quoted.refund }
   claim if succeeds { saved.refunds == old saved.refunds + [result] } else { saved == old saved }
 
+  claim if succeeds { saved.carries_on(old saved) }
+
   // It's refused only if the sale has changed, or has this return already.
   claim succeeds == (old saved == @sale and not @sale.refunds.any(refund => refund.id == @id))
 

@@ -87,6 +87,51 @@ pub fn Sale.coupons(self) -> List<Code> {
   @deals.filter_map(deal => deal.coupon)
 }
 
+// Whether this is the same sale as `earlier`, with nothing undone. The store asks this of every
+// change to a sale.
+pub fn Sale.carries_on(self, earlier: Sale) -> Bool {
+  if @refunds.first_items(earlier.refunds.size) != earlier.refunds { return false }
+  added = @refunds[earlier.refunds.size..]
+
+  @bill == earlier.bill
+    and @member == earlier.member
+    and @yen_per_point == earlier.yen_per_point
+    and added.all(new => @refunds.count(refund => refund.id == new.id) == 1)
+    and is_part_of(@kept, earlier.kept)
+    and @kept.size + added.sum(refund => refund.returned.size) == earlier.kept.size
+    and @deals == deals_with(earlier.deals, @coupons())
+}
+
+fn deals_with(deals: [Deal], coupons: [Code]) -> List<Deal> {
+  claim result == deals.filter(deal => deal.coupon is not some(code) or coupons.has(code))
+
+  codes = Set.of(coupons)
+  deals.filter(deal => deal.coupon is not some(code) or codes.has(code))
+}
+
+fn is_part_of(part: [Item], whole: [Item]) -> Bool {
+  claim result == every item in part { pricing.copies(part, item) <= pricing.copies(whole, item) }
+
+  var spare = Map<Item, Int>()
+  for done, item in whole {
+    invariant every each: Item {
+      (spare.get(each) else 0) == pricing.copies(whole[..done], each)
+    }
+
+    spare.get_or_insert(item, 0) += 1
+  }
+
+  for done, item in part {
+    invariant every each: Item {
+      (spare.get(each) else 0) == pricing.copies(whole, each) - pricing.copies(part[..done], each)
+    }
+
+    spare.get_or_insert(item, 0) -= 1
+  }
+
+  part.all(item => (spare.get(item) else 0) >= 0)
+}
+
 // ## Returns
 
 pub data Repricing { kept: Bill, refund: Refund }
@@ -113,6 +158,11 @@ pub fn Sale.take_back(edit self, id: TransactionId, returned: [Sku]) -> Repricin
     every sku: Sku {
       units(@kept, sku) == units(old @kept, sku) - returned.count(it => it == sku)
     }
+  }
+
+  // Under a new number, it's a change that the store accepts.
+  claim if succeeds and not (old @refunds).any(earlier => earlier.id == id) {
+    @carries_on(old self)
   }
 
   // The customer never ends up having paid more than the shelf prices of what they keep.
@@ -173,6 +223,9 @@ pub fn Sale.take_back(edit self, id: TransactionId, returned: [Sku]) -> Repricin
   @kept = kept
   @deals = deals
   @refunds.push(refund)
+  prove @refunds.first_items(old @refunds.size) == old @refunds
+    and @refunds[old @refunds.size..] == [refund]
+  prove @deals == (old @deals).filter(deal => deal.coupon is not some(code) or @holds(code))
   Repricing { kept: bill, refund }
 }
 
@@ -184,8 +237,15 @@ fn without_items(items: [Item], skus: [Sku]) -> List<Item> {
     }
   }
 
+  claim if succeeds {
+    result.size + skus.size == items.size
+      and every item: Item { pricing.copies(result, item) <= pricing.copies(items, item) }
+  }
+
   var rest = copy items
   for done, sku in skus {
+    invariant rest.size + done == items.size
+    invariant every item: Item { pricing.copies(rest, item) <= pricing.copies(items, item) }
     invariant every each: Sku {
       units(rest, each) == units(items, each) - skus[..done].count(it => it == each)
     }

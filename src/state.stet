@@ -25,7 +25,10 @@ pub const database = saved_state.Database<State>.new()
 pub State is saved_state.Stored {
   // This runs after every change, and nothing is saved if a rule is broken.
   fn rules(before: State, after: State, edit tx: saved_state.Tx) {
-    tx.guard_rule("a sale's bill and refunds are never undone", keeps_history(before, after))
+    kept_history =
+      tx.keeps_rule("nothing about a sale is ever undone", keeps_history(before, after))
+    proved require kept_history
+
     tx.guard_rule("a coupon is spent just while one sale uses it", coupons_match(before, after))
     tx.guard_rule("points move just as their sales' do", points_match(before, after))
   }
@@ -34,9 +37,7 @@ pub State is saved_state.Stored {
 fn keeps_history(before: State, after: State) -> Bool {
   after.sales.all_changes(before.sales, (_, old_sale, new_sale) => {
     earlier = old_sale else return true
-    new_sale is some(later)
-      and later.bill == earlier.bill
-      and later.refunds.first_items(earlier.refunds.size) == earlier.refunds
+    new_sale is some(later) and later.carries_on(earlier)
   })
 }
 
@@ -79,8 +80,9 @@ pub fn State.points(self, card: Card) -> Size {
 }
 
 fn State.adjust_points(edit self, card: Card, points: Int) {
-  edit member = @members.get_to_edit(card) else panic("a member is never removed")
+  var member = @members.get(card) else panic("a member is never removed")
   member.points += points
+  @members.put(card, member)
 }
 
 // ## Coupons
@@ -137,8 +139,9 @@ fn outcome_of<T: Copy + Owned>(ask: fn() -> T fails Refusal) -> Outcome<T> {
 }
 
 fn State.set_spent_on(edit self, code: Code, sale: TransactionId?) {
-  edit issued = @coupons.get_to_edit(code) else panic("a coupon is never removed")
+  var issued = @coupons.get(code) else panic("a coupon is never removed")
   issued.spent_on = sale
+  @coupons.put(code, issued)
 }
 
 // ## Sales
