@@ -231,6 +231,26 @@ test "a member gets member offers, and points once the sale is paid" {
   })
 }
 
+test "each member has the points of their own sales, and a guest's sale earns nobody any" {
+  with_server(() => {
+    expect send_all("office", "ENROLL hana, ENROLL ken, ENROLL guest") == "OK office"
+    for request in [
+      "OPEN 1, MEMBER hana, SCAN pudding, SCAN tuna, TOTAL, PAY 370",
+      "OPEN 2, MEMBER ken, SCAN salmon, TOTAL, PAY 180",
+      "OPEN 3, SCAN pudding, SCAN plum, TOTAL, PAY 350",
+      "OPEN 4, MEMBER hana, SCAN pudding, TOTAL, PAY 220",
+      "RETURN 5 east/1, SCAN tuna, TOTAL, REFUND",
+      "RETURN 6 east/3, SCAN pudding, TOTAL, REFUND",
+    ] {
+      expect send_all("east", request).starts_with("OK ready")
+    }
+
+    for (card, balance) in [("hana", 4), ("ken", 1), ("guest", 0)] {
+      expect send("office", "POINTS {card}") == "OK office balance={balance}"
+    }
+  })
+}
+
 // ## Coupons
 
 // The member hana has a coupon, c1, for 50 yen off a dessert.

@@ -78,7 +78,12 @@ fn Sale.points_for(self, yen: Yen) -> Size {
 }
 
 // The points that this sale still earns, after its returns.
-pub fn Sale.points(self) -> Size { @points_for(@out_of_pocket()) }
+pub fn Sale.points(self) -> Size {
+  claim never panics
+  claim result == if @member is some(card) { @points_of(card) } else { 0 }
+
+  @points_for(@out_of_pocket())
+}
 
 // The coupons that this sale has spent, and hasn't given back.
 pub fn Sale.coupons(self) -> List<Code> {
@@ -265,4 +270,10 @@ pub spec fn Sale.holds(self, code: Code) -> Bool {
 
 spec fn has_coupon(bill: Bill, code: Code) -> Bool {
   any bundle in bill.bundles { bundle.coupon == code }
+}
+
+// A point for each whole `yen_per_point` that this member is still out of pocket.
+pub spec fn Sale.points_of(self, card: Card) -> Int {
+  if @member != card { return 0 }
+  (@bill.total - @refunds.sum(refund => refund.yen)) / @yen_per_point
 }

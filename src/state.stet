@@ -30,7 +30,11 @@ pub State is saved_state.Stored {
     proved require kept_history
 
     tx.guard_rule("a coupon is spent just while one sale uses it", coupons_match(before, after))
-    tx.guard_rule("points move just as their sales' do", points_match(before, after))
+    tx.guard_rule("a member's points move just as their own sales' do", points_match(before, after))
+
+    if not tx.skips_proof {
+      proved require if before.balances_are_right() { after.balances_are_right() }
+    }
   }
 }
 
@@ -62,10 +66,28 @@ fn State.sale_uses(self, id: TransactionId, code: Code) -> Bool {
   @sales.read(id, sale => sale.coupons().has(code)) == true
 }
 
+// Guests' sales are counted under this card. Any will do, since they earn nothing.
+const no_card: Card = Card("guest")
+
 fn points_match(before: State, after: State) -> Bool {
-  after.sales.total_change(before.sales, sale => sale.points())
-    == after.members.total_change(before.members, member => member.points)
+  after.sales.totals_match(
+    before.sales,
+    key: sale => sale.member else no_card,
+    amount: sale => sale.points(),
+    totals: after.members,
+    totals_before: before.members,
+    total: member => member.points,
+  )
 }
+
+// **A member's balance** is what their own sales still earn.
+spec fn State.balances_are_right(self) -> Bool {
+  every card: Card {
+    (@members.row(card)?.points else 0) == @sales.sum(sale => sale.points_of(card))
+  }
+}
+
+pub proof fn a_new_store_is_right() { claim State {}.balances_are_right() }
 
 // ## Members
 
@@ -157,15 +179,13 @@ pub fn State.check_new_sale(self, id: TransactionId) {
 // Another connection may have got in since the basket was opened, so this checks everything again.
 pub fn State.record_sale(edit self, id: TransactionId, sale: Sale) {
   @check_new_sale(id)
-  if sale.member is some(card) {
-    for code in sale.coupons() {
-      _ = @usable_coupon(code, card)
-      @set_spent_on(code, id)
-    }
-
-    @adjust_points(card, sale.points())
+  coupons = sale.coupons()
+  for code in coupons {
+    _ = @usable_coupon(code, sale.member else fail Refusal.needs_member)
   }
 
+  for code in coupons { @set_spent_on(code, id) }
+  if sale.member is some(card) { @adjust_points(card, sale.points()) }
   @sales.insert(id, sale)
 }
 

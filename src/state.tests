@@ -14,7 +14,7 @@ fn pudding_sale(coupons: Str) -> Sale {
 // Returns whether the rules allow this edit, after sale 1 has spent the coupon a but not b.
 fn is_allowed<E>(make_edit: fn(edit State) fails E) -> Bool {
   var before = State {}
-  before.enroll(Card("hana"))
+  for card in ["hana", "ken"] { before.enroll(Card(card)) }
   for coupon in dessert_coupons("a b") { before.issue(coupon.code, Card("hana"), coupon.offer) }
 
   before.record_sale(id_of("1"), pudding_sale("a"))
@@ -43,6 +43,21 @@ test "a second sale can't use a spent coupon" {
 
 test "points can't move without a sale" {
   expect not is_allowed(state => state.adjust_points(Card("hana"), 1))
+}
+
+test "points can't go to the wrong member, or pass from one to another" {
+  earner = each("hana", "ken")
+  is_sale_allowed = is_allowed(state => {
+    state.sales.insert(id_of("2"), pudding_sale(""))
+    state.adjust_points(Card(earner), 2)
+  })
+
+  expect is_sale_allowed == (earner == "hana")
+
+  expect not is_allowed(state => {
+    state.adjust_points(Card("hana"), -1)
+    state.adjust_points(Card("ken"), 1)
+  })
 }
 
 test "a sale can't be replaced" {
