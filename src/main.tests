@@ -427,6 +427,21 @@ test "a return at any register reprices what's kept, and adjusts points and coup
   })
 }
 
+test "a coupon that was given back can be spent again, and the first sale has no hold on it" {
+  with_sale(() => {
+    expect send_all("east", "RETURN 2 east/1, SCAN pudding, TOTAL, REFUND")
+      == "OK ready refund=170 points=-2 coupons=c1"
+    expect send_all("east", "OPEN 3, {pudding_with_coupon}, PAY 170")
+      == "OK ready receipt=east/3 change=0"
+
+    expect send_all(
+      "east",
+      "RETURN 4 east/1, SCAN salmon, SCAN tuna, SCAN green-tea, TOTAL, REFUND",
+    ) == "OK ready refund=390 points=-3"
+    expect is_coupon_spent()
+  })
+}
+
 test "a return takes only what's still kept, and does nothing until it's refunded" {
   with_sale(() => {
     expect send("west", "RETURN 7 east/2") == "ERR ready unknown_receipt"

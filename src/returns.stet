@@ -1,5 +1,5 @@
 // A return that's being scanned. Like a basket, it belongs to its connection and is never saved.
-import ./names { Sku, TransactionId }
+import ./names { Code, Sku, TransactionId }
 import ./offers { Item }
 import ./refusal { Refusal }
 import ./sales { Refund, Repricing, Sale }
@@ -68,6 +68,12 @@ pub fn Return.apply(self, edit saved: Sale) -> Refund {
   claim if succeeds { saved.refunds == old saved.refunds + [result] } else { saved == old saved }
 
   claim if succeeds { saved.carries_on(old saved) }
+  claim if succeeds {
+    saved.member == old saved.member and every code: Code {
+      (old saved).holds(code) == (saved.holds(code) or result.coupons.has(code))
+        and not (saved.holds(code) and result.coupons.has(code))
+    }
+  }
 
   // It's refused only if the sale has changed, or has this return already.
   claim succeeds == (old saved == @sale and not @sale.refunds.any(refund => refund.id == @id))

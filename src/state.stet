@@ -29,10 +29,23 @@ pub State is saved_state.Stored {
       tx.keeps_rule("nothing about a sale is ever undone", keeps_history(before, after))
     proved require kept_history
 
-    tx.guard_rule("a coupon is spent just while one sale uses it", coupons_match(before, after))
+    kept_owners = tx.keeps_rule(
+      "no member or coupon is removed, and a coupon keeps its owner and offer",
+      keeps_owners(before, after),
+    )
+    proved require kept_owners
+
+    are_coupons_matched = coupons_match(before, after)
+    tx.guard_rule(
+      "a coupon is spent just while one of its owner's sales uses it",
+      are_coupons_matched,
+    )
     tx.guard_rule("a member's points move just as their own sales' do", points_match(before, after))
 
+    // A new store has both of these properties, so every state that it reaches has them too.
     if not tx.skips_proof {
+      proved require if before.coupons_are_right() { after.coupons_are_right() }
+      proved require if before.coupons_are_right() { are_coupons_matched }
       proved require if before.balances_are_right() { after.balances_are_right() }
     }
   }
@@ -45,6 +58,14 @@ fn keeps_history(before: State, after: State) -> Bool {
   })
 }
 
+fn keeps_owners(before: State, after: State) -> Bool {
+  after.members.all_changes(before.members, (_, _, new_member) => new_member is not none)
+    and after.coupons.all_changes(before.coupons, (_, old_coupon, new_coupon) => {
+      earlier = old_coupon else return true
+      new_coupon is some(later) and later.owner == earlier.owner and later.offer == earlier.offer
+    })
+}
+
 fn coupons_match(before: State, after: State) -> Bool {
   coupons_agree = after.coupons.all_changes(before.coupons, (code, old_coupon, new_coupon) => {
     match (old_coupon?.spent_on, new_coupon?.spent_on) {
@@ -55,8 +76,16 @@ fn coupons_match(before: State, after: State) -> Bool {
     }
   })
 
-  sales_agree = after.sales.all_changes(before.sales, (id, _, new_sale) => {
-    new_sale is some(sale) and sale.coupons().all(code => after.coupons.get(code)?.spent_on == id)
+  sales_agree = after.sales.all_changes(before.sales, (id, old_sale, new_sale) => {
+    sale = new_sale else return false
+    held = Set.of(sale.coupons())
+    sale.coupons().all(
+      code => after.coupons.get(code) is some(coupon)
+        and coupon.spent_on == id
+        and coupon.owner == sale.member
+    )
+      and (old_sale is not some(earlier)
+        or earlier.coupons().all(code => held.has(code) or after.coupons.get(code)?.spent_on != id))
   })
 
   coupons_agree and sales_agree
@@ -87,7 +116,30 @@ spec fn State.balances_are_right(self) -> Bool {
   }
 }
 
-pub proof fn a_new_store_is_right() { claim State {}.balances_are_right() }
+// A coupon is marked as spent on a sale just while that sale holds it, and the sale is its owner's.
+spec fn State.coupons_are_right(self) -> Bool {
+  every id: TransactionId {
+    every code: Code {
+      if @sales.row(id) is some(sale) and sale.holds(code) {
+        @coupons.row(code) is some(coupon) and coupon.spent_on == id and coupon.owner == sale.member
+      } else {
+        @coupons.row(code)?.spent_on != id
+      }
+    }
+  }
+}
+
+pub proof fn a_new_store_is_right() {
+  claim State {}.balances_are_right() and State {}.coupons_are_right()
+}
+
+// **A coupon discounts only one sale** at a time.
+pub proof fn no_coupon_is_shared(state: State, code: Code, a: TransactionId, b: TransactionId) {
+  require state.coupons_are_right()
+  claim if state.sales.row(a) is some(first) and state.sales.row(b) is some(second) {
+    a == b or not (first.holds(code) and second.holds(code))
+  }
+}
 
 // ## Members
 
@@ -160,10 +212,35 @@ fn outcome_of<T: Copy + Owned>(ask: fn() -> T fails Refusal) -> Outcome<T> {
   :accepted(ask() catch reason { return :refused(reason) })
 }
 
-fn State.set_spent_on(edit self, code: Code, sale: TransactionId?) {
-  var issued = @coupons.get(code) else panic("a coupon is never removed")
-  issued.spent_on = sale
-  @coupons.put(code, issued)
+fn State.check_spendable(self, codes: [Code], member: Card?) {
+  claim succeeds == every code in codes { @can_spend(code, member) }
+
+  for done, code in codes {
+    invariant every earlier in codes[..done] { @can_spend(earlier, member) }
+
+    _ = @usable_coupon(code, member else fail Refusal.needs_member)
+  }
+}
+
+spec fn State.can_spend(self, code: Code, member: Card?) -> Bool {
+  @coupons.row(code) is some(coupon) and coupon.owner == member and coupon.spent_on is none
+}
+
+fn State.set_spent_on(edit self, codes: [Code], sale: TransactionId?) {
+  claim every code: Code {
+    if codes.has(code) {
+      (old @coupons).row(code) is some(issued)
+        and @coupons.row(code) == IssuedCoupon { ..issued, spent_on: sale }
+    } else {
+      @coupons.row(code) == (old @coupons).row(code)
+    }
+  }
+
+  for code in codes {
+    var issued = @coupons.get(code) else panic("a coupon is never removed")
+    issued.spent_on = sale
+    @coupons.put(code, issued)
+  }
 }
 
 // ## Sales
@@ -178,24 +255,39 @@ pub fn State.check_new_sale(self, id: TransactionId) {
 
 // Another connection may have got in since the basket was opened, so this checks everything again.
 pub fn State.record_sale(edit self, id: TransactionId, sale: Sale) {
+  claim if succeeds { @sales.row(id) == sale } else { identical(self, old self) }
+  claim if (old self).coupons_are_right() { @coupons_are_right() }
+
+  // It's accepted just when its number is new, and its coupons are its member's and unspent.
+  claim succeeds
+    == ((old @sales).row(id) is none and every code: Code {
+      if sale.holds(code) { (old self).can_spend(code, sale.member) }
+    })
+
   @check_new_sale(id)
   coupons = sale.coupons()
-  for code in coupons {
-    _ = @usable_coupon(code, sale.member else fail Refusal.needs_member)
-  }
+  @check_spendable(coupons, sale.member)
 
-  for code in coupons { @set_spent_on(code, id) }
+  @set_spent_on(coupons, id)
   if sale.member is some(card) { @adjust_points(card, sale.points()) }
   @sales.insert(id, sale)
 }
 
 pub fn State.record_return(edit self, request: Return) -> Refund {
   claim if succeeds and request.quote() returns quoted { result == quoted.refund }
+  claim if (old self).coupons_are_right() { @coupons_are_right() }
+  claim if succeeds {
+    (old @sales).row(request.receipt) is some(earlier)
+      and @sales.row(request.receipt) is some(later)
+      and later.refunds == earlier.refunds + [result]
+  } else {
+    identical(self, old self)
+  }
 
   var sale = @sale(request.receipt)
   refund = request.apply(edit sale)
   if sale.member is some(card) { @adjust_points(card, -refund.points) }
-  for code in refund.coupons { @set_spent_on(code, none) }
+  @set_spent_on(refund.coupons, none)
 
   @sales.put(request.receipt, sale)
   refund

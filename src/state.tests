@@ -27,9 +27,9 @@ fn is_allowed<E>(make_edit: fn(edit State) fails E) -> Bool {
 
 test "a coupon can't be spent without a sale, or freed while its sale uses it" {
   expect is_allowed(state => state.record_sale(id_of("2"), pudding_sale("b")))
-  expect not is_allowed(state => state.set_spent_on(Code("b"), id_of("1")))
-  expect not is_allowed(state => state.set_spent_on(Code("b"), id_of("2")))
-  expect not is_allowed(state => state.set_spent_on(Code("a"), none))
+  expect not is_allowed(state => state.set_spent_on([Code("b")], id_of("1")))
+  expect not is_allowed(state => state.set_spent_on([Code("b")], id_of("2")))
+  expect not is_allowed(state => state.set_spent_on([Code("a")], none))
 }
 
 test "a second sale can't use a spent coupon" {
@@ -37,8 +37,51 @@ test "a second sale can't use a spent coupon" {
   expect not is_allowed(state => {
     state.sales.insert(id_of("2"), pudding_sale("a"))
     state.adjust_points(Card("hana"), 1)
-    if takes_it_over { state.set_spent_on(Code("a"), id_of("2")) }
+    if takes_it_over { state.set_spent_on([Code("a")], id_of("2")) }
   })
+}
+
+test "a sale can't spend a coupon that isn't its member's" {
+  buyer = each("hana", "ken", "")
+  member = Card.of(buyer)
+  items = items_of("pudding")
+  sale = Sale(items, sample_catalog().deals(items, true, dessert_coupons("b")), member, 1_000)
+  is_sale_allowed = is_allowed(state => {
+    state.sales.insert(id_of("2"), sale)
+    state.set_spent_on([Code("b")], id_of("2"))
+  })
+
+  expect is_sale_allowed == (buyer == "hana")
+}
+
+test "a return can't leave a coupon spent that it gave back" {
+  frees_it = each(false, true)
+  is_return_allowed = is_allowed(state => {
+    var sale = state.sale(id_of("1"))
+    _ = sale.take_back(id_of("2"), [Sku("pudding")])
+    state.sales.put(id_of("1"), sale)
+    state.adjust_points(Card("hana"), -1)
+    if frees_it { state.set_spent_on([Code("a")], none) }
+  })
+
+  expect is_return_allowed == frees_it
+}
+
+test "a coupon can't change its owner or its offer, and neither it nor a member can be removed" {
+  b = IssuedCoupon { owner: Card("hana"), offer: OfferId("dessert-coupon") }
+  expect is_allowed(state => state.coupons.put(Code("b"), b))
+  expect not is_allowed(state => state.coupons.put(Code("b"), IssuedCoupon {
+    ..b,
+    owner: Card("ken"),
+  }))
+
+  expect not is_allowed(state => state.coupons.put(Code("b"), IssuedCoupon {
+    ..b,
+    offer: OfferId("other"),
+  }))
+
+  expect not is_allowed(state => state.coupons.remove(Code("b")))
+  expect not is_allowed(state => state.members.remove(Card("ken")))
 }
 
 test "points can't move without a sale" {
@@ -63,7 +106,7 @@ test "points can't go to the wrong member, or pass from one to another" {
 test "a sale can't be replaced" {
   expect not is_allowed(state => {
     state.sales.put(id_of("1"), pudding_sale(""))
-    state.set_spent_on(Code("a"), none)
+    state.set_spent_on([Code("a")], none)
     state.adjust_points(Card("hana"), 1)
   })
 }
