@@ -62,6 +62,37 @@ pub fn run(edit stage: Stage, catalog: Catalog, command: Command) -> Reply {
     stage == old stage or (stage is :ready(_) and command is :pay(_) | :refund | :cancel)
   }
 
+  // A refused request leaves the stage and its basket or return as they were.
+  claim if fails { stage == old stage }
+
+  // Only the office enrolls and issues, and a register never becomes the office.
+  claim (stage is :office) == (old stage is :office)
+  claim if old stage is not :office {
+    state.State.enroll never called and state.State.issue never called
+  }
+
+  // **`PAY` saves the sale that `TOTAL` showed,** and only for enough money.
+  claim if succeeds and old stage is :scanning(basket) and stage is :paying(id, sale) {
+    id == basket.id and sale == basket.total(catalog) and result == reply.total(sale)
+  }
+
+  claim before state.State.record_sale(_, id, sale) {
+    old stage == :paying(id, sale) and command is :pay(tendered) and tendered >= sale.bill.total
+  }
+
+  claim if succeeds and old stage is :paying(id, sale) and command is :pay(tendered) {
+    tendered >= sale.bill.total and result == reply.paid(id, tendered - sale.bill.total)
+  }
+
+  // Neither a payment nor a refund is confirmed until the store has taken it.
+  claim if succeeds and command is :pay(_) {
+    state.State.record_sale returned _ and saved_state.Database.change returned _
+  }
+
+  claim if succeeds and command is :refund {
+    state.State.record_return returned _ and saved_state.Database.change returned _
+  }
+
   // **`REFUND` pays what `TOTAL` quoted.** Both replies show the quote of the one frozen return.
   claim if succeeds and old stage is :returning(request) and stage is :refunding(frozen) {
     frozen == request and result == reply.quote(frozen.quote())

@@ -205,6 +205,22 @@ test "when a register pays for one sale on two connections at once, it's recorde
   })
 }
 
+// A register takes `duplicate` to mean that its first try was saved.
+test "whatever fails, a payment is only called a duplicate once the first try is safe" {
+  with_server(() => {
+    expect send("east-again", "HELLO {token_of("east")}") == "OK ready"
+    both = ["east", "east-again"]
+    for client in both { _ = send_all(client, "OPEN 1, SCAN bag, TOTAL") }
+
+    replies = simulate(() => tasks.map(both, it => send(it, "PAY 3")))
+    cut_the_power()
+
+    was_saved = send("west", "RECEIPT east/1") != "ERR ready unknown_receipt"
+    expect was_saved or not replies.any(it => it.starts_with("OK") or it.ends_with("duplicate"))
+    expect replies.count(reply => reply.starts_with("OK")) <= 1
+  })
+}
+
 test "a payment that can't be saved isn't confirmed" {
   with_server(() => {
     _ = send_all("east", "OPEN 1, SCAN bag, TOTAL")

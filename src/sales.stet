@@ -71,7 +71,11 @@ pub fn Sale.change_from(self, tendered: Yen) -> Yen {
 
 pub fn Sale.refunded(self) -> Yen { @refunds.sum(refund => refund.yen) }
 
-pub fn Sale.out_of_pocket(self) -> Yen { @bill.total - @refunded() }
+pub fn Sale.out_of_pocket(self) -> Yen {
+  claim result == @bill.total - @refunds.sum(refund => refund.yen)
+
+  @bill.total - @refunded()
+}
 
 fn Sale.points_for(self, yen: Yen) -> Size {
   if @member is none { 0 } else { yen / @yen_per_point }
