@@ -82,6 +82,20 @@ test "nothing is run for a client that hasn't signed in" {
   })
 }
 
+test "the server doesn't start with a token for both roles, or a register that it can't name" {
+  (registers, complaint) = each(
+    ("east:{token_of("office")}", "share a token"),
+    ("east.1:{token_of("east")}", "isn't 1 to 64 letters"),
+  )
+  with_server(() => {
+    since = checkpoint()
+    send_sigterm()
+    start(["REGISTER_TOKENS={registers}"])
+    expect since.exit_codes() == [0, 2]
+    expect since.was_logged(complaint)
+  })
+}
+
 test "a line that isn't a command closes the connection, and the lines after it aren't run" {
   with_server(() => {
     reply = write_bytes("office", "EHLO\nENROLL hana\n", 1s)
@@ -171,7 +185,7 @@ test "a payment gives change, and its receipt survives a power failure" {
   with_server(() => {
     expect send_all("east", "OPEN 1, SCAN tuna, PAY 150") == "ERR scanning out_of_turn"
     expect send_all("east", "TOTAL, PAY 149") == "ERR paying not_enough"
-    for amount in ["-150", "150.0", "99999999999999999999"] {
+    for amount in ["-150", "150.0", "9000000000000000000", "99999999999999999999"] {
       expect send("east", "PAY {amount}") == "ERR paying bad_arguments"
     }
 
@@ -458,6 +472,14 @@ test "a coupon that was given back can be spent again, and the first sale has no
   })
 }
 
+test "the office can't sell or take a return" {
+  with_sale(() => {
+    for request in ["OPEN 2", "RETURN 2 east/1", "PAY 560", "REFUND"] {
+      expect send("office", request) == "ERR office out_of_turn"
+    }
+  })
+}
+
 test "a return takes only what's still kept, and does nothing until it's refunded" {
   with_sale(() => {
     expect send("west", "RETURN 7 east/2") == "ERR ready unknown_receipt"
@@ -468,6 +490,7 @@ test "a return takes only what's still kept, and does nothing until it's refunde
     expect send_all("west", "VOID tuna, VOID tuna") == "ERR returning not_scanned"
     expect send_all("west", "SCAN tuna, REFUND") == "ERR returning out_of_turn"
     expect send_all("west", "TOTAL, CANCEL, POINTS hana") == "OK ready balance=5"
+    expect send_all("west", "RETURN 7 east/1, SCAN tuna, CANCEL") == "OK ready"
 
     expect send_all("west", "RETURN 7 east/1, SCAN tuna, TOTAL, REFUND").starts_with("OK ready")
     expect send("west", "RETURN 7 east/1") == "ERR ready duplicate"

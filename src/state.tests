@@ -111,6 +111,14 @@ test "a sale can't be replaced" {
   })
 }
 
+test "a sale can't be removed, even with its coupon and points" {
+  expect not is_allowed(state => {
+    state.sales.remove(id_of("1"))
+    state.set_spent_on([Code("a")], none)
+    state.adjust_points(Card("hana"), -1)
+  })
+}
+
 test "a refund can't be forgotten" {
   var refunded = State {}, forgotten = State {}, sale = pudding_sale("")
   forgotten.sales.insert(id_of("1"), sale)
