@@ -38,6 +38,7 @@ fn converse(edit connection: listener.Connection, access: Access, catalog: Catal
   var stage = dialogue.first_stage(caller)
   connection.send("OK {stage.word()}\n")
   loop {
+    // This holds because a connection keeps one catalog. A reload would have to see to its basket.
     invariant stage.is_from(catalog)
 
     reply = respond(edit stage, catalog, next_line(edit connection))

@@ -18,7 +18,6 @@ proof fn one_deal_per_coupon(
 
   if listed.last() is some(last) {
     rest = listed[..listed.size - 1]
-    prove listed == rest + [last]
     one_deal_per_coupon(rest, items, is_member, coupons, code)
     prove not rest.any(offer => offer.id == last.id)
     prove deals_of(last, items, is_member, coupons).count(deal => deal.coupon == code)

@@ -40,8 +40,6 @@ proof fn turn_ends(deals: [Deal], turn: Int, made: [Bundle], before: [Item], poo
     }
   } by {
     can_save_ignores_order(deals[turn].offer, items_on(rest.bundles, rest.singles), before)
-    prove deals[turn..][1..] == deals[turn + 1..]
-    carry_on(deals, turn, made, before, rest)
   }
 }
 
@@ -66,13 +64,8 @@ proof fn bundle_is_next(
     }
   } by {
     bundles = [bundle] + rest.bundles
-    prove bundles[1..] == rest.bundles and deals[turn..][1..] == deals[turn + 1..]
-    prove items_on(bundles, rest.singles) == bundle.items() + items_on(rest.bundles, rest.singles)
     can_save_ignores_order(deal.offer, items_on(bundles, rest.singles), before)
-    permutation_has_same_items(items_on(rest.bundles, rest.singles), pool)
     prove are_dearest(bundle.items(), items_on(rest.bundles, rest.singles), deal.offer.slots)
-    carry_on(deals, turn, made, before, Rest { bundles, singles: rest.singles })
-    prove made + bundles == made + [bundle] + rest.bundles
   }
 }
 
@@ -118,7 +111,6 @@ proof fn more_items_are_worth_more(more: [Item], items: [Item], tag: Tag, count:
 
   if more.size > 0 {
     best_value_without(more + items, 0, tag, count)
-    prove (more + items).without(0) == more[1..] + items
     more_items_are_worth_more(more[1..], items, tag, count)
   }
 }
@@ -138,8 +130,6 @@ pub proof fn part_fits_too(whole: [Item], part: [Item], slots: [Slot]) {
   require fits_one_slot_each(whole, slots)
   require every item: Item { copies(part, item) <= copies(whole, item) }
   claim fits_one_slot_each(part, slots)
-
-  prove every item in part { whole.has(item) } by { prove copies(part, item) > 0 }
 }
 
 // ## The dearest items
@@ -172,8 +162,6 @@ proof fn dearest_come_first(taken: [Item], others: [Item], tag: Tag, count: Int)
     dearest_come_first(rest, others, tag, count)
     dearest_come_first(rest, others, tag, count - 1)
     one_more_adds_little(others, tag, count - taken.size, last.price)
-    best_value_without(others + taken, others.size + rest.size, tag, count)
-    prove (others + taken).without(others.size + rest.size) == others + rest
   }
 }
 
@@ -208,9 +196,6 @@ proof fn best_value_without(items: [Item], at: Int, tag: Tag, count: Int) {
   if at < rest.size {
     best_value_without(rest, at, tag, count)
     best_value_without(rest, at, tag, count - 1)
-    prove items.without(at)[..rest.size - 1] == rest.without(at)
-  } else {
-    prove items.without(at) == rest
   }
 }
 
@@ -218,7 +203,6 @@ proof fn best_value_ignores_order(a: [Item], b: [Item], tag: Tag, count: Int) {
   require is_permutation(a, b)
   claim best_value(a, tag, count) == best_value(b, tag, count)
 
-  permutation_has_same_items(a, b)
   if a.last() is some(last) and b.find_where(item => item == last) is some(at) {
     best_value_without(b, at, tag, count)
     best_value_ignores_order(a[..a.size - 1], b.without(at), tag, count)
