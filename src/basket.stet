@@ -61,7 +61,9 @@ pub fn Basket.add_coupon(edit self, coupon: Coupon) {
 pub fn Basket.total(self, catalog: Catalog) -> Sale {
   proved require @is_from(catalog)
   claim succeeds == not @items.is_empty()
-  claim if succeeds { result.kept == @items and result.member == @member }
+  claim if succeeds {
+    result.kept == @items and result.member == @member and result.has_slots_apart()
+  }
 
   // The bill follows the chain's order, through all that this customer is entitled to.
   claim if succeeds {

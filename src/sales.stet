@@ -160,6 +160,12 @@ pub fn Sale.take_back(edit self, id: TransactionId, returned: [Sku]) -> Repricin
       and result.refund.yen == max(old @out_of_pocket() - result.kept.total, 0)
   }
 
+  // What's kept is repriced in the stated order too.
+  claim if succeeds and (old self).has_slots_apart() {
+    @has_slots_apart()
+      and pricing.follows_order(old @deals, result.kept.bundles, result.kept.singles)
+  }
+
   // Just the returned items leave, and nothing can come back more often than it was bought.
   claim succeeds
     == every sku in returned { returned.count(it => it == sku) <= units(old @kept, sku) }
@@ -211,6 +217,10 @@ pub fn Sale.take_back(edit self, id: TransactionId, returned: [Sku]) -> Repricin
   }
 
   kept = without_items(@kept, returned)
+  prove if @has_slots_apart() {
+    every deal in @deals { pricing.fits_one_slot_each(kept, deal.offer.slots) }
+  }
+
   bill = pricing.price(kept, @deals)
   paid = @out_of_pocket()
 
@@ -280,4 +290,9 @@ spec fn has_coupon(bill: Bill, code: Code) -> Bool {
 pub spec fn Sale.points_of(self, card: Card) -> Int {
   if @member != card { return 0 }
   (@bill.total - @refunds.sum(refund => refund.yen)) / @yen_per_point
+}
+
+// No kept item fits two slots of one deal. A sale starts that way, and its returns leave it so.
+pub spec fn Sale.has_slots_apart(self) -> Bool {
+  every deal in @deals { pricing.fits_one_slot_each(@kept, deal.offer.slots) }
 }
