@@ -111,6 +111,7 @@ pub fn Sale.carries_on(self, earlier: Sale) -> Bool {
     and @deals == deals_with(earlier.deals, @coupons())
 }
 
+// This is kept apart from `without_unused_coupons`, whose work it checks.
 fn deals_with(deals: [Deal], coupons: [Code]) -> List<Deal> {
   claim result == deals.filter(deal => deal.coupon is not some(code) or coupons.has(code))
 

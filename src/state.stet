@@ -40,6 +40,8 @@ pub State is saved_state.Stored {
       "a coupon is spent just while one of its owner's sales uses it",
       are_coupons_matched,
     )
+
+    // No proof says that this check always passes. `balances_are_right` is proved without it.
     tx.guard_rule("a member's points move just as their own sales' do", points_match(before, after))
 
     // A new store has both of these properties, so every state that it reaches has them too.
@@ -77,18 +79,21 @@ fn coupons_match(before: State, after: State) -> Bool {
   })
 
   sales_agree = after.sales.all_changes(before.sales, (id, old_sale, new_sale) => {
-    sale = new_sale else return false
-    held = Set.of(sale.coupons())
-    sale.coupons().all(
-      code => after.coupons.get(code) is some(coupon)
-        and coupon.spent_on == id
-        and coupon.owner == sale.member
-    )
-      and (old_sale is not some(earlier)
-        or earlier.coupons().all(code => held.has(code) or after.coupons.get(code)?.spent_on != id))
+    new_sale is some(sale) and after.marks_coupons_of(id, sale, old_sale)
   })
 
   coupons_agree and sales_agree
+}
+
+// Whether the sale's coupons are its member's and spent on it, and those that it gave back aren't.
+fn State.marks_coupons_of(self, id: TransactionId, sale: Sale, old_sale: Sale?) -> Bool {
+  are_spent = sale.coupons().all(code => {
+    @coupons.get(code) is some(coupon) and coupon.spent_on == id and coupon.owner == sale.member
+  })
+
+  earlier = old_sale else return are_spent
+  held = Set.of(sale.coupons())
+  are_spent and earlier.coupons().all(code => held.has(code) or @coupons.get(code)?.spent_on != id)
 }
 
 fn State.sale_uses(self, id: TransactionId, code: Code) -> Bool {
