@@ -25,6 +25,9 @@ SPEC.md is a short brief, so these were decided here. The owner may want otherwi
    of it.
 6. I keep just the points that the money I'm still out of pocket earns.
 7. A payment or refund that was confirmed is never lost, and trying again never records it twice.
+8. I get the offers that I'm entitled to, in the stated order, and a coupon makes only one bundle.
+9. I pay the total that I was shown, and I'm refunded what I was quoted.
+10. Nobody else can spend my coupons or get my points.
 
 ## Other rules
 - A basket has one member. To change the card, or anything after a total, cancel and send it again.

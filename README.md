@@ -116,24 +116,69 @@ fit two slots of one offer. Its reward is a `price` for them together, or an amo
 NOTES.md has the choices that the owner may want to change.
 
 ## What's proved
+**Bills**
 - Pricing puts each item on exactly one line, so none counts toward two bundles.
 - A bill's lines add up to its total in whole yen, and the total is never over the shelf prices.
-- Each bundle comes from one of the offers that pricing was given. It has that offer's number of
-  items, each with one of its tags, and exactly its saving.
-- When a saving is spread, each share is less than a yen from its exact proportion.
+- Each bundle has the items that its offer's slots ask for, and exactly that offer's saving. Each
+  line's share is less than a yen from its exact proportion.
+- Offers apply in the catalog's order. Each takes the dearest items that fit, and repeats for as
+  long as it can save something, except that a coupon makes one bundle at most. The same goes for
+  repricing what's kept.
+- A guest gets only the offers for everyone. A member gets those for members too, and a coupon's
+  offer only by showing its coupon.
+- `VOID` takes out one of the named product, from a basket or a return, and changes nothing else.
+
+**Refunds**
+- A refund is what has been paid, less the price of what's kept, and never below 0.
 - A sale's refunds never add up to more than was paid, and add up to all of it once nothing is kept.
-- No item can come back more often than it was bought. After a return, the customer has paid no
-  more than the shelf prices of what they keep.
-- The points that a sale's refunds take back leave just what its unrefunded money earns.
+- No item can come back more often than it was bought. After a return, the customer has paid no more
+  than the shelf prices of what they keep.
+- A sale spends just the coupons that gave a discount. A return gives one back just when no kept
+  item uses it and the payment covers the kept items, so returning everything gives them all back.
+
+**The dialogue**
 - A register saves nothing except by `PAY` on a total or `REFUND` on a quote, so an abandoned basket
   uses up no coupon. After a total, nothing changes the basket until it's paid or canceled.
+- `PAY` saves the sale that `TOTAL` showed, only for enough money, and gives the right change.
+  `REFUND` gives the yen, points and coupons that `TOTAL` quoted. Neither is confirmed until the
+  store has taken it.
+- A refused request leaves the stage, and any basket or return, as it was.
+- A connection that's signed in as a register never enrolls a member or issues a coupon.
+- Looking up a coupon for a member gives the same answer whatever coupons other members have. This
+  doesn't cover timing, or `RECEIPT`, which shows any register the codes that a sale spent.
 
-These are checked on every change, which isn't saved if one is broken: a coupon is only spent by a
-sale that uses it, and by one at a time; a saved bill or refund is never altered; and the members'
-points, taken together, move by as much as their sales' do. That no line is below zero is checked as
-each line is made.
+**Saved data,** for every change that the server can make
+- A coupon is spent on one sale at a time, and that sale is its owner's. Its owner and offer never
+  change.
+- Each member's balance is what their own sales still earn, after refunds.
+- A sale is never removed, and its bill, member, points rate and earlier refunds never change. Its
+  kept items and spent coupons only shrink, and no return's number is recorded on it twice.
 
-The rest is only tested. That includes who is entitled to which offers, their order, which items they
-pick and how many coupons go back, all compared with a plain model. It also includes sign-in, the
-text of replies, races between registers, and that confirmed payments and refunds survive crashes and
-disk faults.
+### Where the proofs stop
+- They're about parsed commands, and about the bills and refunds that replies are made from. Reading
+  a line, writing a reply's text, signing in and reading the catalog's JSON are only tested.
+- That a command reaches the right function with the right name is only tested for `SCAN`, `VOID`,
+  `MEMBER`, `COUPON`, `OPEN`, `RETURN`, the office's commands and the queries.
+- A server that refused every request would keep many of these rules. It's proved just when a total,
+  a quote, a coupon's lookup and the recording of a sale are refused. That whole dialogues go
+  through is only tested.
+- The order of offers needs no product to fit two slots of one offer. That's proved of every catalog
+  that's accepted and every basket that's totaled, and a return keeps it true. Nothing checks it
+  again when a sale is read from disk.
+- The rules on coupons and balances are proved from an empty store onward. Nothing audits a data
+  folder that was written in some other way.
+- They take the store's word that it runs changes one at a time, keeps their rows and undoes one
+  that fails. They say nothing about a request that panics.
+
+### Checked at run time
+The store also checks each change against the rules on saved data, for the rows that it edits, and
+saves nothing if one is broken. It's proved that these checks refuse none of the server's changes,
+except for the one on points, where that's only tested. That no line, and no balance, is below zero
+is checked as each is made.
+
+### Only tested
+- Every row of a bill, each refund and each coupon's code are compared with a plain model, over
+  generated catalogs. That covers the order of a bundle's lines, and which of them gets an odd yen.
+- Simulations cover races between registers, and that confirmed payments and refunds survive crashes
+  and disk faults.
+- test/run.py runs the built server with the largest baskets, 50 registers at once and a kill.
