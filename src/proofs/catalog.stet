@@ -19,7 +19,6 @@ proof fn one_deal_per_coupon(
   if listed.last() is some(last) {
     rest = listed[..listed.size - 1]
     one_deal_per_coupon(rest, items, is_member, coupons, code)
-    prove not rest.any(offer => offer.id == last.id)
     prove deals_of(last, items, is_member, coupons).count(deal => deal.coupon == code)
       <= coupons.count(coupon => coupon.code == code and coupon.offer == last.id)
     prove coupons.count(
