@@ -96,6 +96,15 @@ test "the server doesn't start with a token for both roles, or a register that i
   })
 }
 
+test "a register signs in with a passphrase, or with a token that's longer than a request" {
+  token = each("a long pass phrase for east", "x".repeat(16_384))
+  with_server(() => {
+    send_sigterm()
+    start(["REGISTER_TOKENS=east:{token}"])
+    expect send("newcomer", "HELLO {token}") == "OK ready"
+  })
+}
+
 test "a line that isn't a command closes the connection, and the lines after it aren't run" {
   with_server(() => {
     reply = write_bytes("office", "EHLO\nENROLL hana\n", 1s)
