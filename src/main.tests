@@ -1,4 +1,5 @@
 // These tests run the real main on a simulated network, disk and clock.
+import json
 import tasks
 import server/scenarios {
   checkpoint, power_loss, send_sigterm, set_disk_fault, start, wait, write_bytes,
@@ -102,6 +103,26 @@ test "a register signs in with a passphrase, or with a token that's longer than 
     send_sigterm()
     start(["REGISTER_TOKENS=east:{token}"])
     expect send("newcomer", "HELLO {token}") == "OK ready"
+  })
+}
+
+type PaddingSize = Int where 0 <= it <= 20_000  // The largest are refused at startup.
+
+test "any token that the server starts with signs in, and only in full" (
+  part: Text,
+  padding: PaddingSize,
+) {
+  token = "secret-token-{part}-{"x".repeat(padding)}-end"
+  quoted = json.encode(token).replace("}", `\u007d`)
+  with_server(() => {
+    send_sigterm()
+    since = checkpoint()
+    start(["REGISTER_TOKENS=\{{quoted}:\"east\"}"])
+    if since.exit_codes() == [2] { return }
+
+    expect send("whole", "HELLO {token}") == "OK ready"
+    expect send("shorter", "HELLO {token.trim_suffix("d")}") == "BYE not_signed_in"
+    expect send("longer", "HELLO {token} more") == "BYE not_signed_in"
   })
 }
 
