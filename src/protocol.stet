@@ -19,10 +19,11 @@ pub type Command =
   | receipt(TransactionId)
   | points(Card)
 
-// Returns the token from a connection's first line.
+// Returns the token from a connection's first line. It's the rest of the line, and may have spaces.
 pub fn parse_hello(line: [u8]) -> Text? {
-  ["HELLO", token] = (try line.utf8()).words().list() else return none
-  token
+  text = try line.utf8()
+  if text.words().first() != "HELLO" { return none }
+  text.trim().trim_prefix("HELLO").trim_start()
 }
 
 // Returns none if the line doesn't begin with a command's word.

@@ -9,6 +9,7 @@ import ./protocol
 import ./refusal { Refusal }
 
 const max_line_size = 1_024
+const max_token_size = 16_384  // The longest that `config.tokens_from_env` accepts.
 
 pub const options: listener.Options = listener.Options {
   idle_timeout: 15m,
@@ -33,7 +34,8 @@ pub fn handle_connection(edit connection: listener.Connection, access: Access, c
 }
 
 fn converse(edit connection: listener.Connection, access: Access, catalog: Catalog) {
-  token = protocol.parse_hello(next_line(edit connection)) else fail Goodbye.not_signed_in
+  hello = next_line(edit connection, max_line_size + max_token_size)
+  token = protocol.parse_hello(hello) else fail Goodbye.not_signed_in
   caller = access.sign_in(connection.socket, token) else fail Goodbye.not_signed_in
   var stage = dialogue.first_stage(caller)
   connection.send("OK {stage.word()}\n")
@@ -41,14 +43,14 @@ fn converse(edit connection: listener.Connection, access: Access, catalog: Catal
     // This holds because a connection keeps one catalog. A reload would have to see to its basket.
     invariant stage.is_from(catalog)
 
-    reply = respond(edit stage, catalog, next_line(edit connection))
+    reply = respond(edit stage, catalog, next_line(edit connection, max_line_size))
     connection.send("{reply}\n")
   }
 }
 
-fn next_line(edit connection: listener.Connection) -> List<u8> {
+fn next_line(edit connection: listener.Connection, max_size: Size) -> List<u8> {
   connection.mark_idle()  // A shutdown doesn't wait for a connection that is between requests.
-  connection.read_line(max_line_size)
+  connection.read_line(max_size)
 }
 
 fn respond(edit stage: Stage, catalog: Catalog, line: [u8]) -> Text fails Goodbye {
