@@ -7,6 +7,7 @@ import json
 import os
 import socket
 import subprocess
+import time
 from concurrent.futures import ThreadPoolExecutor
 
 PORT = int(os.environ["PORT"])
@@ -22,6 +23,12 @@ def long_name(prefix, n):
 SKUS = [long_name("sku", n) for n in range(5000)]
 CODES = [long_name("coupon", n) for n in range(MAX_ITEMS + 1)]
 
+# Coupons' offers that a full basket can use few times or never: how many items each asks for, what
+# it takes off, and how many bundles it makes.
+BULK_OFFERS = {
+    "one-item-short": (MAX_ITEMS + 1, 7, 0),
+}
+
 
 def write_catalog():
     products = [
@@ -34,6 +41,7 @@ def write_catalog():
         return {"id": name, "audience": audience, "slots": slots, "reward": {"off": off}}
 
     offers = [offer("coupon", "coupon", "any", 1, 7)]
+    offers += [offer(name, "coupon", "any", count, off) for name, (count, off, _) in BULK_OFFERS.items()]
     offers += [offer(f"trio-{n}", "members", f"kind-{n}", 3, 1000) for n in range(200)]
     offers += [offer("everything", "everyone", "any", MAX_ITEMS, MAX_PRICE)]
     with open("catalog.json", "w") as file:
@@ -120,6 +128,24 @@ def check_largest_baskets(office):
     assert office.ok("POINTS hana")["balance"] == "0"
 
 
+def check_spare_coupons(office):
+    """Every other register waits while a basket is priced, so spare coupons mustn't slow it."""
+    register = Client(REGISTERS[0])
+    scans = [f"SCAN {sku}" for sku in SKUS[:MAX_ITEMS]]
+    for name, (_, _, bundles) in BULK_OFFERS.items():
+        codes = [f"{name}-{n}" for n in range(MAX_ITEMS)]
+        office.ok(*(f"ISSUE {code} hana {name}" for code in codes))
+        register.ok("OPEN bulk", "MEMBER hana", *(f"COUPON {code}" for code in codes), *scans)
+
+        started = time.monotonic()
+        bill = register.send("TOTAL")
+        seconds = time.monotonic() - started
+        assert bill[-1].startswith("OK paying")
+        assert [fields(line)["coupon"] for line in bill if "coupon=" in line] == codes[:bundles]
+        assert seconds < 1, f"TOTAL took {seconds:.1f} s with coupons for {name}"
+        register.ok("CANCEL")
+
+
 def race_for_a_coupon():
     registers = [Client(name) for name in REGISTERS]
     for register in registers:
@@ -137,6 +163,7 @@ def main():
         office = Client("office")
         office.ok("ENROLL hana", *(f"ISSUE {code} hana coupon" for code in CODES))
         check_largest_baskets(office)
+        check_spare_coupons(office)
         race_for_a_coupon()
 
         server.kill()
