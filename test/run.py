@@ -27,6 +27,10 @@ CODES = [long_name("coupon", n) for n in range(MAX_ITEMS + 1)]
 # it takes off, and how many bundles it makes.
 BULK_OFFERS = {
     "one-item-short": (MAX_ITEMS + 1, 7, 0),
+    "saves-nothing": (MAX_ITEMS, 0, 0),
+    "half-saves-nothing": (MAX_ITEMS // 2, 0, 0),
+    "runs-out-after-one": (MAX_ITEMS // 2 + 1, 7, 1),
+    "runs-out-after-many": (24, 7, MAX_ITEMS // 24),
 }
 
 
