@@ -54,6 +54,7 @@ pub fn price(items: [Item], deals: [Deal]) -> Bill {
   claim if items.is_empty() { result.bundles.is_empty() }
 
   var pool = copy items, bundles = List<Bundle>(), total = shelf_total(items)
+  var exhausted: Offer? = none  // The last turn's offer, if it could make no more bundles.
   for turn, deal in deals {
     invariant is_accounted_for(items, bundles, pool, total)
     invariant every made in bundles {
@@ -62,8 +63,18 @@ pub fn price(items: [Item], deals: [Deal]) -> Bill {
 
     invariant uses_coupons_once(deals[..turn], bundles)
     invariant if slots_are_apart { is_in_order_so_far(deals, turn, bundles, pool) }
+    invariant if slots_are_apart and exhausted is some(offer) { not can_save(offer, pool) }
 
+    // An offer's coupons are next to each other. Once one is of no use, the rest would each search
+    // the same items in vain, while every other register waits.
+    if exhausted == deal.offer {
+      proof if slots_are_apart { turn_ends(deals, turn, bundles, pool, pool) }
+      continue
+    }
+
+    exhausted = none
     loop {
+      invariant exhausted is none
       invariant is_accounted_for(items, bundles, pool, total)
       invariant every made in bundles {
         any each in deals { is_earned(made, each) }
@@ -76,6 +87,8 @@ pub fn price(items: [Item], deals: [Deal]) -> Bill {
       proof if slots_are_apart { part_fits_too(items, pool, deal.offer.slots) }
       bundle = take_bundle(edit pool, deal) else {
         proof if slots_are_apart { turn_ends(deals, turn, bundles, before, pool) }
+        proof { can_save_ignores_order(deal.offer, pool, before) }
+        exhausted = deal.offer
         break
       }
 
