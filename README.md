@@ -126,6 +126,7 @@ NOTES.md has the choices that the owner may want to change.
   repricing what's kept.
 - A guest gets only the offers for everyone. A member gets those for members too, and a coupon's
   offer only by showing its coupon.
+- A member's sale earns a point for each whole `yen_per_point` of its total, at the catalog's rate.
 - `VOID` takes out one of the named product, from a basket or a return, and changes nothing else.
 
 **Refunds**
@@ -143,7 +144,8 @@ NOTES.md has the choices that the owner may want to change.
   `REFUND` gives the yen, points and coupons that `TOTAL` quoted. Neither is confirmed until the
   store has taken it.
 - A refused request leaves the stage, and any basket or return, as it was.
-- A connection that's signed in as a register never enrolls a member or issues a coupon.
+- A connection that's signed in as a register stays that register, and never enrolls a member or
+  issues a coupon.
 - Looking up a coupon for a member gives the same answer whatever coupons other members have. This
   doesn't cover timing, or `RECEIPT`, which shows any register the codes that a sale spent.
 

@@ -74,6 +74,11 @@ pub fn Basket.total(self, catalog: Catalog) -> Sale {
     )
   }
 
+  // A member earns points at the catalog's rate.
+  claim if succeeds and @member is some(card) {
+    result.points_of(card) == result.bill.total / catalog.yen_per_point
+  }
+
   // No coupon makes two bundles.
   claim if succeeds {
     every code: Code {

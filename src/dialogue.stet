@@ -20,6 +20,8 @@ pub type Stage =
   | refunding(Return)  // The refund has been quoted, so the return is frozen.
 
 pub fn first_stage(caller: Caller) -> Stage {
+  claim result.caller() == caller
+
   match caller {
     :office => :office
     :register(register) => :ready(register)
@@ -43,6 +45,17 @@ pub spec fn Stage.is_from(self, catalog: Catalog) -> Bool {
   self is not :scanning(basket) or basket.is_from(catalog)
 }
 
+// Whose name the connection's sales and returns are saved under.
+pub spec fn Stage.caller(self) -> Caller {
+  match self {
+    :office => :office
+    :ready(register) => :register(register)
+    :scanning(basket) => :register(basket.id.register)
+    :paying(id, _) => :register(id.register)
+    :returning(request) | :refunding(request) => :register(request.id.register)
+  }
+}
+
 // `next` is none if the stage stays the same.
 data Step { reply: Reply = Reply {}, next: Stage? = none }
 
@@ -58,6 +71,10 @@ pub fn run(edit stage: Stage, catalog: Catalog, command: Command) -> Reply {
   claim if not may_save { saved_state.Database.change never called }
 
   // **A total freezes the basket.** It stays as it is until it's paid or canceled.
+  claim if succeeds {
+    (command is :total) == (stage is :paying(_, _) | :refunding(_))
+  }
+
   claim if old stage is :paying(_, _) | :refunding(_) {
     stage == old stage or (stage is :ready(_) and command is :pay(_) | :refund | :cancel)
   }
@@ -65,8 +82,10 @@ pub fn run(edit stage: Stage, catalog: Catalog, command: Command) -> Reply {
   // A refused request leaves the stage and its basket or return as they were.
   claim if fails { stage == old stage }
 
-  // Only the office enrolls and issues, and a register never becomes the office.
-  claim (stage is :office) == (old stage is :office)
+  // A register never becomes another register, or the office.
+  claim stage.caller() == (old stage).caller()
+
+  // Only the office enrolls and issues.
   claim if old stage is not :office {
     state.State.enroll never called and state.State.issue never called
   }
@@ -100,6 +119,10 @@ pub fn run(edit stage: Stage, catalog: Catalog, command: Command) -> Reply {
 
   claim if succeeds and old stage is :refunding(frozen) and command is :refund {
     if frozen.quote() returns quoted { result == reply.refunded(quoted.refund) }
+  }
+
+  claim before state.State.record_return(_, request) {
+    old stage == :refunding(request) and command is :refund
   }
 
   step = match edit stage {

@@ -616,6 +616,17 @@ test "a return uses the prices, offers and points rate of the sale, whatever the
   })
 }
 
+test "a new sale earns points at the new catalog's rate" {
+  with_sale(() => {
+    rate = `"yen_per_point"`
+    restart_with_catalog(samples.catalog_json.replace("{rate}: 100", "{rate}: 7"))
+    reconnect("east")
+
+    expect send_all("east", "OPEN 2, MEMBER hana, SCAN tuna, TOTAL, PAY 150, POINTS hana")
+      == "OK ready balance={5 + 21}"
+  })
+}
+
 test "the server doesn't start with a catalog that has a mistake" {
   with_server(() => {
     since = checkpoint()
