@@ -175,8 +175,8 @@ NOTES.md has the choices that the owner may want to change.
 ### Checked at run time
 The store also checks each change against the rules on saved data, for the rows that it edits, and
 saves nothing if one is broken. It's proved that these checks refuse none of the server's changes,
-except for the one on points, where that's only tested. That no line, and no balance, is below zero
-is checked as each is made.
+except for the one on points, where that's only tested, on generated series of sales and returns.
+That no line, and no balance, is below zero is checked as each is made.
 
 ### Only tested
 - Every row of a bill, each refund and each coupon's code are compared with a plain model, over

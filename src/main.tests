@@ -274,6 +274,19 @@ test "a payment that can't be saved isn't confirmed" {
   })
 }
 
+test "a payment that a full disk refused goes through once there's room" {
+  with_server(() => {
+    sale = "OPEN 1, SCAN bag, TOTAL, PAY 3"
+    set_disk_fault(:full)
+    expect send_all("east", sale) == "BYE store_failed"
+
+    set_disk_fault(:ok)
+    wait(30s)
+    reconnect("east")
+    expect send_all("east", sale) == "OK ready receipt=east/1 change=0"
+  })
+}
+
 // ## Points
 
 test "a member gets member offers, and points once the sale is paid" {

@@ -1,4 +1,5 @@
-// These tests break each of the store's rules on purpose, which the commands never do.
+// These tests break each of the store's rules on purpose, which the commands never do. The last one
+// checks that the rules refuse nothing that the commands do.
 import ./names { Number, Register, Sku }
 import ./samples { dessert_coupons, items_of, sample_catalog }
 
@@ -127,4 +128,68 @@ test "a refund can't be forgotten" {
 
   expect keeps_history(forgotten, refunded)
   expect not keeps_history(refunded, forgotten)
+}
+
+// ## Fair changes
+
+type Few = Int where 0 <= it < 3  // With few names, sales often share a member or a coupon.
+
+type Visit =
+  | buy(member: Few?, products: List<Few>, coupons: List<Few>)
+  | bring_back(receipt: Size, places: List<Size>)
+
+// A member can have the card that the rule on points counts guests' sales under.
+fn card_of(member: Few) -> Card { Card(["hana", "ken", "guest"][member]) }
+
+fn code_of(card: Card, number: Few) -> Code { Code("{card}-{number}") }
+
+fn State.buy(edit self, id: TransactionId, member: Card?, products: [Few], coupons: [Few]) {
+  var shown = List<Coupon>()
+  if member is some(card) {
+    for number in coupons {
+      coupon = @usable_coupon(code_of(card, number), card) catch :coupon_spent { continue }
+      shown.push_unique(coupon)
+    }
+  }
+
+  items = products.flat_map(product => items_of(["salmon", "green-tea", "pudding"][product]))
+  deals = sample_catalog().deals(items, member is not none, shown)
+  @record_sale(id, Sale(items, deals, member, 170))
+}
+
+fn State.bring_back(edit self, id: TransactionId, receipt: TransactionId, places: [Size]) {
+  sale = @sale(receipt)
+  var request = Return(id, receipt, sale), kept = copy sale.kept
+  for place in places.first_items(kept.size) { _ = request.add(kept.remove(place % kept.size).sku) }
+
+  _ = @record_return(request)
+}
+
+test "the rules allow any series of sales and returns" (visits: List<Visit>) {
+  var state = State {}, receipts = List<TransactionId>()
+  for member in 0..3 {
+    card = card_of(member)
+    state.enroll(card)
+    for number in 0..3 {
+      state.issue(code_of(card, number), card, OfferId("dessert-coupon"))
+    }
+  }
+
+  for number, visit in visits {
+    id = id_of("{number}")
+    before = copy state
+    match visit {
+      :buy(member, products, coupons) => {
+        state.buy(id, member.map(it => card_of(it)), products, coupons)
+        receipts.push(id)
+      }
+      :bring_back(receipt, places) => if not receipts.is_empty() {
+        state.bring_back(id, receipts[receipt % receipts.size], places)
+      }
+    }
+
+    var tx = saved_state.fake_tx("", Moment.epoch())
+    saved_state.run_rules(before, state, edit tx)
+    expect tx.broken_rule is none
+  }
 }
