@@ -8,7 +8,18 @@ SPEC.md is a short brief, so these were decided here. The owner may want otherwi
   customer is never asked for more. A refund is never taken back either, so a series of returns can
   give more than one return of the same items, though never more than was paid.
 - **What if the stated order isn't the cheapest?** The order wins. So a member offer or a coupon
-  that the chain lists before a better bundle can raise a total.
+  that the chain lists before a better bundle can raise a total. With the sample catalog, three
+  salmon, a green tea and a pudding cost a member 790 yen and a guest 680. A member could instead be
+  charged the lower of the two.
+- **Can a refund be more than the returned item's price?** Yes, if the rest then make a better
+  bundle. A member pays 570 yen for three salmon and a 110-yen barley tea, and gets 220 back for the
+  tea. A cap at the shelf price would leave her paying 460 for salmon that sell at 350.
+- **Should every register see every receipt's coupon codes?** It does, by `RECEIPT`. A code only
+  works with its owner's card number, which a receipt doesn't show. The codes could be left out, but
+  then a register that missed a `REFUND` reply couldn't say which coupons came back.
+- **May two tokens have one register's name?** Yes, which lets a token be replaced gradually. But two
+  tills with one name share their numbers, so one could take the other's `duplicate` to mean that its
+  own sale was saved. The server could refuse to start instead.
 - **Does a coupon stack with a bundle?** No. A coupon unlocks one bundle, which has its own place in
   the stated order, and its items count toward no other.
 - **Does a return give a coupon back?** Yes, once no kept item uses it, and what the customer has

@@ -9,7 +9,9 @@ Build it with `stet build`, and then:
     tmp/main --listen 127.0.0.1:7400 --catalog catalog.json --data data
 
 Each variable holds `name:token` pairs, separated by commas. Use long random tokens, and a private
-network or a tunnel, since connections aren't encrypted.
+network or a tunnel, since connections aren't encrypted. Give each register a name of its own. After
+the first run, set `DATA_THERE=1`, so that a missing data folder stops the server from starting.
+Otherwise it starts with no members, coupons or sales.
 
 Connect with a tool such as `nc 127.0.0.1 7400`, and send the lines marked `>`. First the head office
 enrolls a member, and gives her a coupon:
@@ -170,7 +172,8 @@ NOTES.md has the choices that the owner may want to change.
 - The rules on coupons and balances are proved from an empty store onward. Nothing audits a data
   folder that was written in some other way.
 - They take the store's word that it runs changes one at a time, keeps their rows and undoes one
-  that fails. They say nothing about a request that panics.
+  that fails. They say nothing about a request that panics. That `change` in src/state.stet asks the
+  store to undo only a refused change is only tested.
 
 ### Checked at run time
 The store also checks each change against the rules on saved data, for the rows that it edits, and
@@ -183,4 +186,5 @@ That no line, and no balance, is below zero is checked as each is made.
   generated catalogs. That covers the order of a bundle's lines, and which of them gets an odd yen.
 - Simulations cover races between registers, and that confirmed payments and refunds survive crashes
   and disk faults.
-- test/run.py runs the built server with the largest baskets, 50 registers at once and a kill.
+- test/run.py runs the built server with the largest baskets, 50 registers at once and a kill. It
+  also checks that 1,000 spare coupons don't make a total take a second.
