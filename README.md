@@ -97,6 +97,10 @@ The register takes and pays out the money itself, and numbers its own sales and 
 `duplicate` means that the first try was saved, and `RECEIPT` shows it. If another register gets in
 first, `PAY` is refused with `coupon_spent` or `REFUND` with `stale`. Then cancel, and start again.
 
+A first try may still be on its way to disk when the second begins. So `unknown_receipt`, or an
+accepted `OPEN` or `RETURN`, doesn't show that it was lost, and it may be why `COUPON` gets
+`coupon_spent`. Keep the same number until `PAY` or `REFUND` is accepted, or it's called a duplicate.
+
 Names, codes and numbers have 1 to 64 letters, digits, `-` or `_`. A basket holds up to 1,000 items
 and 1,000 coupons, and a price is at most 10,000,000 yen.
 

@@ -600,12 +600,48 @@ test "whatever fails, a return that's sent again is refunded just once" {
 
     if send("west", "RETURN 7 east/1") != "ERR ready duplicate" {
       expect not reply.starts_with("OK")
-      expect send_all("west", "SCAN pudding, TOTAL, REFUND").starts_with("OK ready")
+
+      // It's a duplicate if the first try was still being saved when this one began.
+      retried = send_all("west", "SCAN pudding, TOTAL, REFUND")
+      expect retried is "OK ready refund=170 points=-2 coupons=c1" | "ERR refunding duplicate"
+      if retried.starts_with("ERR") { expect send("west", "CANCEL") == "OK ready" }
     }
 
     expect last_line(send("west", "RECEIPT east/1")) == "OK ready total=560 refunded=170 points=3"
     expect send("west", "POINTS hana") == "OK ready balance=3"
     expect not is_coupon_spent()
+  })
+}
+
+// Sends a request that takes the disk a while to save, and connects again without its reply.
+fn hang_up_while_saving(client: Str, request: Str) {
+  set_disk_fault(:slow(2s))
+  expect write_bytes(client, "{request}\n", 100ms).bytes().is_empty()
+  reconnect(client)
+}
+
+test "a return that's sent again while its first try is being saved is a duplicate at REFUND" {
+  with_sale(() => {
+    request = "RETURN 7 east/1, SCAN pudding, TOTAL"
+    _ = send_all("west", request)
+    hang_up_while_saving("west", "REFUND")
+
+    expect send_all("west", "{request}, REFUND") == "ERR refunding duplicate"
+    expect last_line(send("east", "RECEIPT east/1")) == "OK ready total=560 refunded=170 points=3"
+  })
+}
+
+test "a sale that's sent again while its first try is being saved is a duplicate at PAY" {
+  with_coupon(() => {
+    _ = send_all("east", "OPEN 1, {pudding_with_coupon}")
+    hang_up_while_saving("east", "PAY 170")
+    expect send("east", "RECEIPT east/1") == "ERR ready unknown_receipt"
+    expect send("east", "OPEN 1") == "OK scanning"
+
+    wait(5s)
+    expect send_all("east", "MEMBER hana, COUPON c1") == "ERR scanning coupon_spent"
+    expect send_all("east", "SCAN pudding, TOTAL, PAY 220") == "ERR paying duplicate"
+    expect last_line(send("west", "RECEIPT east/1")) == "OK ready total=170 refunded=0 points=1"
   })
 }
 
