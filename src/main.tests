@@ -450,6 +450,7 @@ test "whatever fails, a sale is saved with its coupon and points or not at all" 
     _ = send_all("east", "OPEN 1, {pudding_with_coupon}")
     reply = simulate(() => send("east", "PAY 170"))
 
+    wait(5s)  // Otherwise a slow save could finish between two of the questions below.
     for client in clients { reconnect(client) }
 
     was_saved =
@@ -604,7 +605,7 @@ test "whatever fails, a return that's sent again is refunded just once" {
       // It's a duplicate if the first try was still being saved when this one began.
       retried = send_all("west", "SCAN pudding, TOTAL, REFUND")
       expect retried is "OK ready refund=170 points=-2 coupons=c1" | "ERR refunding duplicate"
-      if retried.starts_with("ERR") { expect send("west", "CANCEL") == "OK ready" }
+      reconnect("west")  // A refused return is still open.
     }
 
     expect last_line(send("west", "RECEIPT east/1")) == "OK ready total=560 refunded=170 points=3"
