@@ -3,27 +3,6 @@
 ## Open questions
 SPEC.md is a short brief, so these were decided here. The owner may want otherwise.
 
-- **What if the kept items cost more than was paid?** Return one of three 160-yen rice balls that
-  were sold at three for 300, and the other two reprice to 320. The refund is then 0, and the
-  customer is never asked for more. A refund is never taken back either, so a series of returns can
-  give more than one return of the same items, though never more than was paid.
-- **What if the stated order isn't the cheapest?** The order wins. So a member offer or a coupon
-  that the chain lists before a better bundle can raise a total. With the sample catalog, three
-  salmon, a green tea and a pudding cost a member 790 yen and a guest 680. A member could instead be
-  charged the lower of the two.
-- **Can a refund be more than the returned item's price?** Yes, if the rest then make a better
-  bundle. A member pays 570 yen for three salmon and a 110-yen barley tea, and gets 220 back for the
-  tea. A cap at the shelf price would leave her paying 460 for salmon that sell at 350.
-- **Should every register see every receipt's coupon codes?** It does, by `RECEIPT`. A code only
-  works with its owner's card number, which a receipt doesn't show. The codes could be left out, but
-  then a register that missed a `REFUND` reply couldn't say which coupons came back.
-- **May two tokens have one register's name?** Yes, which lets a token be replaced gradually. But two
-  tills with one name share their numbers, so one could take the other's `duplicate` to mean that its
-  own sale was saved. The server could refuse to start instead.
-- **Does a coupon stack with a bundle?** No. A coupon unlocks one bundle, which has its own place in
-  the stated order, and its items count toward no other.
-- **Does a return give a coupon back?** Yes, once no kept item uses it, and what the customer has
-  paid covers the kept items without it. If another kept item fits the coupon, it moves there.
 - **Can points be spent?** Not here. The brief only speaks of adjusting them.
 - **What about consumption tax?** Prices include it, and a receipt doesn't break it out.
 
@@ -36,11 +15,21 @@ SPEC.md is a short brief, so these were decided here. The owner may want otherwi
    of it.
 6. I keep just the points that the money I'm still out of pocket earns.
 7. A payment or refund that was confirmed is never lost, and trying again never records it twice.
-8. I get the offers that I'm entitled to, in the stated order, and a coupon makes only one bundle.
+8. Every bill that I'm shown, for a sale or a return, follows the stated order through the offers
+   that it was made from. I'm entitled to those offers, and a coupon makes only one bundle.
 9. I pay the total that I was shown, and I'm refunded what I was quoted.
 10. Nobody else can spend my coupons or get my points.
+11. With my card, I never pay more than a guest would for the same basket.
+12. Showing coupons never costs me more than showing none, and if they don't lower my total, I keep
+    them all.
 
 ## Other rules
+- A member gets the lowest of four bills, and a tie goes to the earliest: (1) the offers for everyone
+  and for members, (2) the offers for everyone, (3) the first with the coupons shown, and (4) the
+  second with them. No other order or mix is tried.
+- A return reprices what's kept by the same rule, from the sale's own offers and the coupons that it
+  still holds, whichever bill won at the sale.
+- A sale that was saved before that rule keeps its bill and refunds, and its later returns follow it.
 - A basket has one member. To change the card, or anything after a total, cancel and send it again.
 - Another member's coupon is refused as unknown, so a reply doesn't give away whose it is.
 - Of several coupons for one offer, those shown first are spent first and given back last.
@@ -49,3 +38,16 @@ SPEC.md is a short brief, so these were decided here. The owner may want otherwi
 - A return has no deadline, and needs only the receipt and not the member's card.
 - A return's number only has to be new for its receipt. Sales and returns are numbered apart.
 - A canceled or abandoned sale or return leaves its number free.
+
+### The owner's decisions
+- If the kept items cost more than was paid, the refund is 0, and nothing is charged. A refund is
+  never taken back either, so a series of returns can give more than one return of the same items,
+  though never more than was paid.
+- A refund may be more than the returned item's price, as when the rest then make a better bundle.
+- Any register may see a receipt's coupon codes.
+- Two tokens may share a register's name, so that a token can be replaced. They share its numbers.
+- Coupons don't stack with bundles. A coupon unlocks one bundle, which has its own place in the
+  stated order, and its items count toward no other.
+- A return gives a coupon back once the bill for what's kept doesn't use it, and what the customer
+  has paid covers that bill. Until then it stays spent, and may move to another kept item.
+- No audit of a data folder is wanted, and it's enough that the run-time check on points is tested.
