@@ -52,11 +52,25 @@ fn World.shown(self, index: Int) -> List<Text> {
 data Priced { total: Int = 0, rows: List<Text> = [], bundles: Int = 0, coupons: List<Text> = [] }
 
 // `units` has a count for each product, and `coupons` has the codes that may be used.
-fn plain_price(world: World, units: [Int], coupons: [Text]) -> Priced {
+fn plain_lowest(world: World, units: [Int], coupons: [Text]) -> Priced {
+  if not world.is_member { return plain_price(world, units, [:everyone], []) }
+  bills: List<Priced> = [
+    plain_price(world, units, [:everyone, :members], []),
+    plain_price(world, units, [:everyone], []),
+    plain_price(world, units, [:everyone, :members, :coupon], coupons),
+    plain_price(world, units, [:everyone, :coupon], coupons),
+  ]
+
+  bills.first_where(bill => bills.all(other => bill.total <= other.total))
+    else panic("one of them is the lowest")
+}
+
+// One bill, from just the offers for these audiences.
+fn plain_price(world: World, units: [Int], audiences: [Audience], coupons: [Text]) -> Priced {
   var left = copy units, bill = Priced {}
   dearest_first = List.filled_by(6, it => it).sorted_by(product => -world.price(product))
   for index, offer in world.offers {
-    if offer.audience is not :everyone and not world.is_member { continue }
+    if not audiences.has(offer.audience) { continue }
     var codes = world.shown(index).filter(code => coupons.has(code))
     while offer.audience is not :coupon or not codes.is_empty() {
       var after = copy left, picked = List<Int>(), missing = 0
@@ -167,7 +181,7 @@ test "a sale and its returns agree with the model" (
   var sale = real_sale(world, units.map(unit => unit.0))
   var kept = List.filled_by(6, product => units.count(unit => unit.0 == product))
   shown = List.filled_by(world.offers.size, index => world.shown(index)).flat_map(it => it)
-  sold = plain_price(world, kept, shown)
+  sold = plain_lowest(world, kept, shown)
   var paid = sold.total, coupons = copy sold.coupons
   expect sale.bill.total == paid
   expect reply.total(sale).rows == sold.rows
@@ -177,7 +191,7 @@ test "a sale and its returns agree with the model" (
     returned = units.filter(unit => unit.1 == visit).map(unit => unit.0)
     for product in returned { kept[product] -= 1 }
 
-    repriced = plain_price(world, kept, coupons)
+    repriced = plain_lowest(world, kept, coupons)
     paid_before = paid
     coupons_before = copy coupons
     if repriced.total <= paid {

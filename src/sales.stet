@@ -1,5 +1,6 @@
 // One sale, from its total through all of its returns. Other modules can't write its fields.
 import server/store
+import ./lowest
 import ./names { Card, Code, Sku, TransactionId }
 import ./offers { Count, Item, Yen }
 import ./pricing { Bill, Deal }
@@ -43,7 +44,7 @@ pub Sale is store.Row
 
 pub fn Sale.new(items: [Item], deals: [Deal], member: Card?, yen_per_point: Count) -> Sale {
   // What can come back is just what was billed.
-  claim result.bill == pricing.price(items, deals) and result.kept == items
+  claim result.bill == lowest.bill(items, deals) and result.kept == items
   claim result.refunds.is_empty()
     and result.member == member
     and result.yen_per_point == yen_per_point
@@ -52,7 +53,7 @@ pub fn Sale.new(items: [Item], deals: [Deal], member: Card?, yen_per_point: Coun
   claim every code: Code { result.holds(code) == has_coupon(result.bill, code) }
   claim result.deals == deals.filter(deal => deal.coupon is not some(code) or result.holds(code))
 
-  bill = pricing.price(items, deals)
+  bill = lowest.bill(items, deals)
   Sale { member, bill, kept: items, deals: without_unused_coupons(deals, bill), yen_per_point }
 }
 
@@ -157,7 +158,7 @@ pub fn Sale.take_back(edit self, id: TransactionId, returned: [Sku]) -> Repricin
       and result.refund.id == id
       and result.refund.returned == returned
       and @refunds == old @refunds + [result.refund]
-      and result.kept == pricing.price(@kept, old @deals)
+      and result.kept == lowest.bill(@kept, old @deals)
       and result.refund.yen == max(old @out_of_pocket() - result.kept.total, 0)
   }
 
@@ -222,7 +223,7 @@ pub fn Sale.take_back(edit self, id: TransactionId, returned: [Sku]) -> Repricin
     every deal in @deals { pricing.fits_one_slot_each(kept, deal.offer.slots) }
   }
 
-  bill = pricing.price(kept, @deals)
+  bill = lowest.bill(kept, @deals)
   paid = @out_of_pocket()
 
   // Breaking up a bundle can make fewer items cost more. The customer isn't charged for that, but

@@ -67,13 +67,13 @@ test "a coupon stays spent while the customer keeps more than they've paid for" 
 }
 
 test "a coupon that the sale didn't spend has no part in its returns" {
-  // The lunch set comes first and takes the tea, which this coupon is also for.
+  // The lunch set takes the tea, and saves as much as this coupon for it would.
   items = items_of("salmon tuna green-tea")
   tea_offer = offers.Offer {
     id: names.OfferId("tea-coupon"),
     audience: :coupon,
     slots: [offers.Slot { tag: names.Tag("tea") }],
-    reward: :off(100),
+    reward: :off(80),
   }
 
   deals = sample_catalog().deals(items, true, []) + [Deal { offer: tea_offer, coupon: Code("a") }]

@@ -23,14 +23,18 @@ def long_name(prefix, n):
 SKUS = [long_name("sku", n) for n in range(5000)]
 CODES = [long_name("coupon", n) for n in range(MAX_ITEMS + 1)]
 
+# On the largest basket, a guest saves MAX_PRICE, a member more, and one with coupons more still.
+TRIO_OFF = 60_000
+COUPON_OFF = 20_000
+
 # Coupons' offers that a full basket can use few times or never: how many items each asks for, what
 # it takes off, and how many bundles it makes.
 BULK_OFFERS = {
-    "one-item-short": (MAX_ITEMS + 1, 7, 0),
+    "one-item-short": (MAX_ITEMS + 1, MAX_PRICE, 0),
     "saves-nothing": (MAX_ITEMS, 0, 0),
     "half-saves-nothing": (MAX_ITEMS // 2, 0, 0),
-    "runs-out-after-one": (MAX_ITEMS // 2 + 1, 7, 1),
-    "runs-out-after-many": (24, 7, MAX_ITEMS // 24),
+    "runs-out-after-one": (MAX_ITEMS // 2 + 1, MAX_PRICE, 1),
+    "runs-out-after-many": (24, MAX_PRICE, MAX_ITEMS // 24),
 }
 
 
@@ -44,9 +48,9 @@ def write_catalog():
         slots = [{"tag": tag, "count": count}]
         return {"id": name, "audience": audience, "slots": slots, "reward": {"off": off}}
 
-    offers = [offer("coupon", "coupon", "any", 1, 7)]
+    offers = [offer("coupon", "coupon", "any", 1, COUPON_OFF)]
     offers += [offer(name, "coupon", "any", count, off) for name, (count, off, _) in BULK_OFFERS.items()]
-    offers += [offer(f"trio-{n}", "members", f"kind-{n}", 3, 1000) for n in range(200)]
+    offers += [offer(f"trio-{n}", "members", f"kind-{n}", 3, TRIO_OFF) for n in range(200)]
     offers += [offer("everything", "everyone", "any", MAX_ITEMS, MAX_PRICE)]
     with open("catalog.json", "w") as file:
         json.dump({"yen_per_point": 100, "products": products, "offers": offers}, file)
@@ -117,8 +121,8 @@ def check_largest_baskets(office):
     shelf = sum(MAX_PRICE - n for n in range(MAX_ITEMS))
     for number, extras, saving in [
         ("one-bundle", [], MAX_PRICE),
-        ("many-offers", ["MEMBER hana"], 200 * 1000),
-        ("many-coupons", ["MEMBER hana", *coupons], MAX_ITEMS * 7),
+        ("many-offers", ["MEMBER hana"], 200 * TRIO_OFF),
+        ("many-coupons", ["MEMBER hana", *coupons], MAX_ITEMS * COUPON_OFF),
     ]:
         total = sell_largest_basket(register, number, extras)
         assert total == shelf - saving
@@ -173,7 +177,7 @@ def main():
         server.kill()
         server.wait()
         server = start_server()
-        assert Client("office").ok("POINTS hana")["balance"] == str((MAX_PRICE - 7) // 100)
+        assert Client("office").ok("POINTS hana")["balance"] == str((MAX_PRICE - COUPON_OFF) // 100)
 
         server.terminate()
         assert server.wait(20) == 0, "the server didn't stop cleanly"
