@@ -4,7 +4,7 @@ import ./catalog { Catalog, CatalogFile, Coupon, Product }
 import ./names { Card, Code, Number, OfferId, Register, Sku, Tag, TransactionId }
 import ./offers { Audience, Offer, Slot }
 import ./reply
-import ./sales { Sale }
+import ./sales { older_sale, Sale }
 
 // There are six products, two of each kind. The even ones are also tagged "new", across the kinds.
 type ProductIndex = Int where 0 <= it < 6
@@ -141,7 +141,7 @@ fn Priced.add_line(edit self, world: World, product: Int, discount: Int, ending:
 
 fn sku_of(product: Int) -> Sku { Sku("product-{product}") }
 
-fn real_sale(world: World, scanned: [ProductIndex]) -> Sale {
+fn real_sale(world: World, scanned: [ProductIndex], is_older: Bool = false) -> Sale {
   products = List.filled_by(6, at => Product {
     sku: sku_of(at),
     name: "A product",
@@ -166,7 +166,8 @@ fn real_sale(world: World, scanned: [ProductIndex]) -> Sale {
   on_sale = Catalog(CatalogFile { yen_per_point: 30, products, offers: chain_offers })
   items = scanned.map(product => on_sale.product(sku_of(product)).item())
   member: Card? = if world.is_member { Card("hana") } else { none }
-  Sale(items, on_sale.deals(items, world.is_member, coupons), member, 30)
+  deals = on_sale.deals(items, world.is_member, coupons)
+  if is_older { older_sale(items, deals, member, 30) } else { Sale(items, deals, member, 30) }
 }
 
 fn texts(codes: [Code]) -> List<Text> { codes.map(code => "{code}") }
@@ -178,10 +179,16 @@ test "a sale and its returns agree with the model" (
   world: World,
   units: List<(ProductIndex, Visit)>,
 ) {
-  var sale = real_sale(world, units.map(unit => unit.0))
+  is_older = world.is_member and each(false, true)  // It was saved when there was only one bill.
+  var sale = real_sale(world, units.map(unit => unit.0), is_older)
   var kept = List.filled_by(6, product => units.count(unit => unit.0 == product))
   shown = List.filled_by(world.offers.size, index => world.shown(index)).flat_map(it => it)
-  sold = plain_lowest(world, kept, shown)
+  sold = if is_older {
+    plain_price(world, kept, Audience.all, shown)
+  } else {
+    plain_lowest(world, kept, shown)
+  }
+
   var paid = sold.total, coupons = copy sold.coupons
   expect sale.bill.total == paid
   expect reply.total(sale).rows == sold.rows

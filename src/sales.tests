@@ -1,4 +1,5 @@
 import ./names { Number, Register }
+import ./reply
 import ./samples { dessert_coupons, items_of, sample_catalog }
 
 fn sell(skus: Str, coupons: Str = "") -> Sale {
@@ -81,6 +82,26 @@ test "a coupon that the sale didn't spend has no part in its returns" {
   var sale = Sale(items, deals, Card("hana"), 100)
   expect sale.coupons().is_empty()
   expect give_back(edit sale, "salmon").yen == 100  // The tuna and the tea cost 290.
+}
+
+// A sale as it was saved before members got the lowest of four bills: one bill from all the deals.
+pub fn older_sale(items: [Item], deals: [Deal], member: Card?, yen_per_point: Count) -> Sale {
+  bill = pricing.price(items, deals)
+  Sale { member, bill, kept: items, deals: without_unused_coupons(deals, bill), yen_per_point }
+}
+
+test "an older sale keeps its bill, and its returns get the lowest" {
+  items = items_of("salmon salmon salmon barley-tea bag")
+  var sale = older_sale(items, sample_catalog().deals(items, true, []), Card("hana"), 100)
+  receipt = reply.receipt(sale)
+  expect receipt.rows[0] == "BUNDLE 1 offer=lunch-set saving=80"
+  expect receipt.fields == ["total=573", "refunded=0", "points=5"]
+
+  sold = copy sale
+  id = TransactionId { register: Register("east"), number: Number("2") }
+  expect reply.quote(sale.take_back(id, [Sku("bag")])).fields
+    == ["kept=460", "refund=113", "points=-1"]
+  expect sale.bill == sold.bill and sale.carries_on(sold)
 }
 
 type Alteration =
