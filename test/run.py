@@ -99,11 +99,20 @@ class Client:
             assert last.startswith("OK"), f"{request} gave {last}"
         return fields(last)
 
+    def total(self, case):
+        """Returns TOTAL's lines. Every other register waits for it, so it has to be quick."""
+        started = time.monotonic()
+        bill = self.send("TOTAL")
+        seconds = time.monotonic() - started
+        assert bill[-1].startswith("OK"), f"TOTAL gave {bill[-1]} for {case}"
+        assert seconds < 1, f"TOTAL took {seconds:.1f} s for {case}"
+        return bill
+
 
 def sell_largest_basket(register, number, extras):
     register.ok(f"OPEN {number}", *extras, *(f"SCAN {sku}" for sku in SKUS[:MAX_ITEMS]))
     assert register.send(f"SCAN {SKUS[0]}") == ["ERR scanning basket_full"]
-    bill = register.send("TOTAL")
+    bill = register.total(number)
     nets = [int(fields(line)["net"]) for line in bill if line.startswith("LINE")]
     total = int(fields(bill[-1])["total"])
     assert len(nets) == MAX_ITEMS and sum(nets) == total
@@ -130,7 +139,9 @@ def check_largest_baskets(office):
         refunded = 0
         for visit, skus in enumerate([SKUS[:1], SKUS[1:500], SKUS[500:MAX_ITEMS]]):
             register.ok(f"RETURN {number}-{visit} {REGISTERS[0]}/{number}")
-            refunded += int(register.ok(*(f"SCAN {sku}" for sku in skus), "TOTAL", "REFUND")["refund"])
+            register.ok(*(f"SCAN {sku}" for sku in skus))
+            register.total(f"a return from {number}")
+            refunded += int(register.ok("REFUND")["refund"])
         assert refunded == total == int(office.ok(f"RECEIPT {REGISTERS[0]}/{number}")["refunded"])
 
     assert office.ok("POINTS hana")["balance"] == "0"
@@ -145,12 +156,9 @@ def check_spare_coupons(office):
         office.ok(*(f"ISSUE {code} hana {name}" for code in codes))
         register.ok("OPEN bulk", "MEMBER hana", *(f"COUPON {code}" for code in codes), *scans)
 
-        started = time.monotonic()
-        bill = register.send("TOTAL")
-        seconds = time.monotonic() - started
+        bill = register.total(f"coupons for {name}")
         assert bill[-1].startswith("OK paying")
         assert [fields(line)["coupon"] for line in bill if "coupon=" in line] == codes[:bundles]
-        assert seconds < 1, f"TOTAL took {seconds:.1f} s with coupons for {name}"
         register.ok("CANCEL")
 
 
