@@ -1,6 +1,7 @@
 // A basket that's being scanned. It belongs to its connection and is never saved, so abandoning it
 // leaves no trace.
 import ./catalog { Catalog, Coupon }
+import ./lowest { Mix }
 import ./names { Card, Code, Sku, TransactionId }
 import ./offers { Item }
 import ./pricing
@@ -65,13 +66,15 @@ pub fn Basket.total(self, catalog: Catalog) -> Sale {
     result.kept == @items and result.member == @member and result.has_slots_apart()
   }
 
-  // The bill follows the chain's order, through all that this customer is entitled to.
+  // The bill is the lowest of the four, out of all that this customer is entitled to. It follows
+  // the chain's order, through the deals that it was made from.
+  spec entitled = catalog.deals(@items, @member is not none, @coupons)
+  claim if succeeds { result.bill == lowest.bill(@items, entitled) }
   claim if succeeds {
-    pricing.follows_order(
-      catalog.deals(@items, @member is not none, @coupons),
-      result.bill.bundles,
-      result.bill.singles,
-    )
+    any mix: Mix {
+      result.bill == pricing.price(@items, mix.deals(entitled))
+        and pricing.follows_order(mix.deals(entitled), result.bill.bundles, result.bill.singles)
+    }
   }
 
   // A member earns points at the catalog's rate.

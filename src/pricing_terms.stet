@@ -124,11 +124,11 @@ pub spec fn follows_order(deals: [Deal], bundles: [Bundle], singles: [Item]) -> 
     and follows_order(if deal.coupon is none { deals } else { deals[1..] }, bundles[1..], singles)
 }
 
-spec fn misses_no_bundle(deals: [Deal], singles: [Item]) -> Bool {
+pub spec fn misses_no_bundle(deals: [Deal], singles: [Item]) -> Bool {
   every deal in deals { deal.coupon is not none or not can_save(deal.offer, singles) }
 }
 
-spec fn uses_coupons_once(deals: [Deal], bundles: [Bundle]) -> Bool {
+pub spec fn uses_coupons_once(deals: [Deal], bundles: [Bundle]) -> Bool {
   every code: Code {
     bundles.count(bundle => bundle.coupon == code) <= deals.count(deal => deal.coupon == code)
   }

@@ -1,6 +1,6 @@
 // One sale, from its total through all of its returns. Other modules can't write its fields.
 import server/store
-import ./lowest
+import ./lowest { Mix }
 import ./names { Card, Code, Sku, TransactionId }
 import ./offers { Count, Item, Yen }
 import ./pricing { Bill, Deal }
@@ -162,10 +162,12 @@ pub fn Sale.take_back(edit self, id: TransactionId, returned: [Sku]) -> Repricin
       and result.refund.yen == max(old @out_of_pocket() - result.kept.total, 0)
   }
 
-  // What's kept is repriced in the stated order too.
+  // What's kept is repriced in the stated order too, through the deals that its bill is made from.
   claim if succeeds and (old self).has_slots_apart() {
-    @has_slots_apart()
-      and pricing.follows_order(old @deals, result.kept.bundles, result.kept.singles)
+    @has_slots_apart() and any mix: Mix {
+      result.kept == pricing.price(@kept, mix.deals(old @deals))
+        and pricing.follows_order(mix.deals(old @deals), result.kept.bundles, result.kept.singles)
+    }
   }
 
   // Just the returned items leave, and nothing can come back more often than it was bought.
