@@ -94,6 +94,31 @@ pub fn Basket.total(self, catalog: Catalog) -> Sale {
   Sale(@items, deals, @member, catalog.yen_per_point)
 }
 
+// **With a card, nobody pays more than a guest would** for the same items.
+pub proof fn a_card_never_costs_more(catalog: Catalog, basket: Basket, guest: Basket) {
+  require basket.is_from(catalog), guest.is_from(catalog)
+  require guest.items == basket.items, guest.member is none
+  claim if basket.total(catalog) returns sale and guest.total(catalog) returns guest_sale {
+    sale.bill.total <= guest_sale.bill.total
+  }
+
+  catalog.mixes_match(basket.items, basket.member is not none, basket.coupons)
+  catalog.mixes_match(guest.items, guest.member is not none, guest.coupons)
+}
+
+// **Coupons never cost more than showing none,** and are all kept unless they lower the total.
+pub proof fn coupons_never_cost_more(catalog: Catalog, basket: Basket, plain: Basket) {
+  require basket.is_from(catalog), plain.is_from(catalog)
+  require plain.items == basket.items, plain.member == basket.member, plain.coupons.is_empty()
+  claim if basket.total(catalog) returns sale and plain.total(catalog) returns plain_sale {
+    sale.bill.total < plain_sale.bill.total
+      or (sale.bill == plain_sale.bill and every code: Code { not sale.holds(code) })
+  }
+
+  catalog.mixes_match(basket.items, basket.member is not none, basket.coupons)
+  catalog.mixes_match(plain.items, plain.member is not none, plain.coupons)
+}
+
 pub spec fn Basket.is_from(self, catalog: Catalog) -> Bool {
   every item in @items { catalog.sells(item) }
 }

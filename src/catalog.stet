@@ -2,6 +2,7 @@
 part proofs/catalog
 
 import json { Json }
+import ./lowest { Mix }
 import ./names { Code, OfferId, Sku, Tag }
 import ./offers { Count, Item, Offer, Price }
 import ./pricing { Deal }
@@ -152,6 +153,19 @@ pub fn Catalog.deals(self, items: [Item], is_member: Bool, coupons: [Coupon]) ->
   }
 
   deals
+}
+
+// Each of the four bills has just the deals of a customer who showed that much.
+pub proof fn Catalog.mixes_match(self, items: [Item], is_member: Bool, coupons: [Coupon]) {
+  spec entitled = @deals(items, is_member, coupons)
+  claim Mix.member.deals(entitled) == @deals(items, is_member, [])
+  claim Mix.guest.deals(entitled) == @deals(items, false, [])
+  claim Mix.member_with_coupons.deals(entitled) == entitled
+  claim Mix.guest_with_coupons.deals(entitled) == @deals(items, false, coupons)
+
+  mix_of_offers(@offers, :member, items, is_member, coupons)
+  mix_of_offers(@offers, :guest, items, is_member, coupons)
+  mix_of_offers(@offers, :guest_with_coupons, items, is_member, coupons)
 }
 
 // ## Terms for the claims

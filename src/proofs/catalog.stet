@@ -1,4 +1,4 @@
-// A lemma for the proofs of the catalog.
+// Lemmas for the proofs of the catalog.
 part of catalog
 
 proof fn one_deal_per_coupon(
@@ -27,5 +27,24 @@ proof fn one_deal_per_coupon(
       == coupons.count(
         coupon => coupon.code == code and rest.any(offer => offer.id == coupon.offer)
       ) + coupons.count(coupon => coupon.code == code and coupon.offer == last.id)
+  }
+}
+
+proof fn mix_of_offers(
+  listed: [Offer],
+  mix: Mix,
+  items: [Item],
+  is_member: Bool,
+  coupons: [Coupon],
+) {
+  spec has_card = is_member and mix.has_member_offers
+  spec shown = if mix.has_coupons { coupons } else { [] }
+  claim mix.deals(listed.flat_map(offer => deals_of(offer, items, is_member, coupons)))
+    == listed.flat_map(offer => deals_of(offer, items, has_card, shown))
+
+  if listed.last() is some(last) {
+    mix_of_offers(listed[..listed.size - 1], mix, items, is_member, coupons)
+    prove mix.deals(deals_of(last, items, is_member, coupons))
+      == deals_of(last, items, has_card, shown)
   }
 }
