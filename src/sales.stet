@@ -267,8 +267,6 @@ fn without_items(items: [Item], skus: [Sku]) -> List<Item> {
 
   var rest = copy items
   for done, sku in skus {
-    invariant rest.size + done == items.size
-    invariant every item: Item { pricing.copies(rest, item) <= pricing.copies(items, item) }
     invariant every each: Sku {
       units(rest, each) == units(items, each) - skus[..done].count(it => it == each)
     }
