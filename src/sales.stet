@@ -234,6 +234,11 @@ pub fn Sale.take_back(edit self, id: TransactionId, returned: [Sku]) -> Repricin
   yen = if is_covered { paid - bill.total } else { 0 }
   deals = if is_covered { without_unused_coupons(@deals, bill) } else { @deals }
 
+  // Showing this here, before the sale changes, keeps the proof quick.
+  prove deals == @deals.filter(
+    deal => deal.coupon is not some(code) or any held in deals { held.coupon == code }
+  )
+
   still_spent = Set.of(deals.filter_map(deal => deal.coupon))
   refund = Refund {
     id,
