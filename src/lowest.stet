@@ -48,6 +48,7 @@ pub fn bill(items: [Item], deals: [Deal]) -> Bill {
     won = lower(won, with_or_without_card(items, deals))
   }
 
+  // Naming the winner lets the proof use what `price` claims of that one bill.
   spec winner: Mix = if won.total == pricing.price(items, Mix.member.deals(deals)).total {
     :member
   } else if won.total == pricing.price(items, Mix.guest.deals(deals)).total {
@@ -58,25 +59,7 @@ pub fn bill(items: [Item], deals: [Deal]) -> Bill {
     :guest_with_coupons
   }
 
-  prove identical(won, pricing.price(items, winner.deals(deals)))
-  proof { mix_is_part(winner, deals) }
-  prove won.total <= items.sum(item => item.price)
-  prove pricing.uses_coupons_once(winner.deals(deals), won.bundles)
-  prove every bundle in won.bundles {
-    any deal in winner.deals(deals) { pricing.is_earned(bundle, deal) }
-  }
-
-  prove if every deal in deals { pricing.fits_one_slot_each(items, deal.offer.slots) } {
-    every deal in winner.deals(deals) { pricing.fits_one_slot_each(items, deal.offer.slots) }
-  }
-
-  prove if every deal in winner.deals(deals) {
-    pricing.fits_one_slot_each(items, deal.offer.slots)
-  } {
-    pricing.follows_order(winner.deals(deals), won.bundles, won.singles)
-      and pricing.misses_no_bundle(winner.deals(deals), won.singles)
-  }
-
+  proof { claims_carry_over(won, winner, items, deals) }
   won
 }
 
