@@ -2,7 +2,6 @@
 // better one, so a card or a coupon only counts where it doesn't raise the total.
 part proofs/lowest
 
-import ./names { Code }
 import ./offers { Item }
 import ./pricing { Bill, Deal }
 

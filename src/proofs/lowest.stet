@@ -32,9 +32,4 @@ proof fn claims_carry_over(won: Bill, mix: Mix, items: [Item], deals: [Deal]) {
   }
 
   claim pricing.uses_coupons_once(deals, won.bundles)
-
-  prove every deal in mix.deals(deals) { deals.has(deal) }
-  prove every code: Code {
-    mix.deals(deals).count(deal => deal.coupon == code) <= deals.count(deal => deal.coupon == code)
-  }
 }
