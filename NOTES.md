@@ -24,12 +24,8 @@ SPEC.md is a short brief, so these were decided here. The owner may want otherwi
     them all.
 
 ## Other rules
-- A member gets the lowest of four bills, and a tie goes to the earliest: (1) the offers for everyone
-  and for members, (2) the offers for everyone, (3) the first with the coupons shown, and (4) the
-  second with them. No other order or mix is tried.
-- A return reprices what's kept by the same rule, from the sale's own offers and the coupons that it
-  still holds, whichever bill won at the sale.
-- A sale that was saved before that rule keeps its bill and refunds, and its later returns follow it.
+- A sale that was saved before members got the lowest of four bills keeps its bill and refunds. Its
+  later returns are repriced by the new rule, so the first may also refund what the card had cost.
 - A basket has one member. To change the card, or anything after a total, cancel and send it again.
 - Another member's coupon is refused as unknown, so a reply doesn't give away whose it is.
 - Of several coupons for one offer, those shown first are spent first and given back last.

@@ -109,29 +109,47 @@ The catalog is read at startup, and catalog.json is a sample. An offer is for `e
 `members` or for a `coupon`. Its slots each ask for a count of items with a tag, and no product may
 fit two slots of one offer. Its reward is a `price` for them together, or an amount `off`.
 
-- Offers apply in the catalog's order, each to the items that are left. An offer repeats while it can
-  be filled and saves something, but a coupon makes only one bundle.
+A guest's bill is made from the offers for everyone. A member gets the lowest of these four bills,
+and a tie goes to the earliest:
+1. The offers for everyone and for members.
+2. The offers for everyone.
+3. The offers for everyone and for members, and the coupons shown.
+4. The offers for everyone, and the coupons shown.
+
+No other order or mix is tried, so showing just some of the coupons can be cheaper than showing all.
+
+- On each bill, its offers apply in the catalog's order, each to the items that are left. An offer
+  repeats while it can be filled and saves something, but a coupon makes only one bundle.
 - A slot takes the dearest items that fit, with ties going to the first product code.
 - A bundle's saving is spread over its items in proportion to their prices.
-- A payment spends only the coupons that gave a discount.
+- `TOTAL` shows only the bill that won, and a payment spends only the coupons on it.
 - A refund is what the customer has paid so far, less the price of what they keep, and never below 0.
   It uses the prices, offers and points rate of the sale.
-- A coupon is given back once no kept item uses it, unless the kept items cost more than was paid.
+- What's kept gets the lowest of the four bills too, with the coupons that the sale still holds.
+  That needn't be the bill that won at the sale.
+- A coupon is given back once that bill doesn't use it, unless the bill is more than was paid.
 - A member has a point for each whole `yen_per_point` of a sale that hasn't been refunded.
 
-NOTES.md has the choices that the owner may want to change.
+NOTES.md has the open questions, and the owner's decisions.
 
 ## What's proved
-**Bills**
+**Which bill wins**
+- A basket gets the lowest of the four bills, and the earliest of any that tie. So does what's kept
+  after a return, from the sale's offers and the coupons that it still holds.
+- With a card, a basket's total is never more than a guest's for the same items.
+- With coupons, a basket's total is either lower than with none, or it has the very same bill and
+  spends no coupon.
+
+**Bills,** whichever wins
 - Pricing puts each item on exactly one line, so none counts toward two bundles.
 - A bill's lines add up to its total in whole yen, and the total is never over the shelf prices.
 - Each bundle has the items that its offer's slots ask for, and exactly that offer's saving. Each
   line's share is less than a yen from its exact proportion.
-- Offers apply in the catalog's order. Each takes the dearest items that fit, and repeats for as
-  long as it can save something, except that a coupon makes one bundle at most. The same goes for
-  repricing what's kept.
-- A guest gets only the offers for everyone. A member gets those for members too, and a coupon's
-  offer only by showing its coupon.
+- The offers that a bill is made from apply in the catalog's order. Each takes the dearest items that
+  fit, and repeats for as long as it can save something, except that a coupon makes one bundle at
+  most. The same goes for repricing what's kept.
+- A guest gets only the offers for everyone. A member's four bills are each made from just the offers
+  that are listed above, so she gets a coupon's offer only by showing its coupon.
 - A member's sale earns a point for each whole `yen_per_point` of its total, at the catalog's rate.
 - `VOID` takes out one of the named product, from a basket or a return, and changes nothing else.
 
@@ -188,7 +206,9 @@ That no line, and no balance, is below zero is checked as each is made.
 ### Only tested
 - Every row of a bill, each refund and each coupon's code are compared with a plain model, over
   generated catalogs. That covers the order of a bundle's lines, and which of them gets an odd yen.
+- Sales from before there were four bills are tested by building one as the older program did, and
+  not from a data folder that it wrote. The saved types are the same.
 - Simulations cover races between registers, and that confirmed payments and refunds survive crashes
   and disk faults.
 - test/run.py runs the built server with the largest baskets, 50 registers at once and a kill. It
-  also checks that 1,000 spare coupons don't make a total take a second.
+  also checks that none of their totals takes a second, even with 1,000 used or spare coupons.
