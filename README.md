@@ -211,4 +211,4 @@ That no line, and no balance, is below zero is checked as each is made.
 - Simulations cover races between registers, and that confirmed payments and refunds survive crashes
   and disk faults.
 - test/run.py runs the built server with the largest baskets, 50 registers at once and a kill. It
-  also checks that none of their totals takes a second, even with 1,000 used or spare coupons.
+  also checks that a full basket totals in under a second, even with 1,000 used or spare coupons.
