@@ -1,27 +1,28 @@
 # Notes
 
 ## Open questions
-SPEC.md is a short brief, so these were decided here. The owner may want otherwise.
-
-- **Can points be spent?** Not here. The brief only speaks of adjusting them.
-- **What about consumption tax?** Prices include it, and a receipt doesn't break it out.
+None.
 
 ## Rules that must always hold
 1. No item of mine counts toward two bundles, and none is left off or charged twice.
 2. The lines of my receipt add up to its total, in whole yen, and none is below zero.
 3. If I walk away without paying, I still have my coupons.
 4. A coupon discounts only one sale, unless a return has given it back.
-5. However I split my returns, I never get back more than I paid. If I return everything, I get all
-   of it.
-6. I keep just the points that the money I'm still out of pocket earns.
+5. However I split my returns, I get back no more money than I paid and no more points than I
+   redeemed. If I return everything, I get all of both.
+6. A sale earns just the points that the money I'm still out of pocket earns. My balance is always
+   what my sales still earn, less the points that I've redeemed and not had back.
 7. A payment or refund that was confirmed is never lost, and trying again never records it twice.
 8. Every bill that I'm shown, for a sale or a return, follows the stated order through the offers
    that it was made from. I'm entitled to those offers, and a coupon makes only one bundle.
-9. I pay the total that I was shown, and I'm refunded what I was quoted.
+9. I pay the total that I was shown, in money and the points that I chose, and I'm refunded what I
+   was quoted.
 10. Nobody else can spend my coupons or get my points.
 11. With my card, I never pay more than a guest would for the same basket.
 12. Showing coupons never costs me more than showing none, and if they don't lower my total, I keep
     them all.
+13. No payment takes points that I don't have, however many registers try at once, and an abandoned
+    basket takes none. Only a return can take my balance below zero.
 
 ## Other rules
 - A sale that was saved before members got the lowest of four bills keeps its bill and refunds. Its
@@ -34,6 +35,8 @@ SPEC.md is a short brief, so these were decided here. The owner may want otherwi
 - A return has no deadline, and needs only the receipt and not the member's card.
 - A return's number only has to be new for its receipt. Sales and returns are numbered apart.
 - A canceled or abandoned sale or return leaves its number free.
+- `REDEEM all` chooses a number of points when it's sent. `PAY` takes that number, even if the
+  balance has grown since.
 
 ### The owner's decisions
 - If the kept items cost more than was paid, the refund is 0, and nothing is charged. A refund is
@@ -46,4 +49,11 @@ SPEC.md is a short brief, so these were decided here. The owner may want otherwi
   stated order, and its items count toward no other.
 - A return gives a coupon back once the bill for what's kept doesn't use it, and what the customer
   has paid covers that bill. Until then it stays spent, and may move to another kept item.
+- A point is worth one yen toward a sale. Points are a way to pay, and no discount, so they change
+  no bill, line or coupon. Only money earns points, and those that a sale earns can't pay for it.
+- A return counts points as payment, for its value and for the coupons that it gives back. The value
+  goes back as points until all that the sale redeemed are restored, and only the rest as money.
+- A member gets the same refund whatever her balance, which may then go below zero. She can still
+  shop with money, and what she earns pays it off.
+- Prices include consumption tax, and the register breaks it out from each line's net.
 - No audit of a data folder is wanted, and it's enough that the run-time check on points is tested.
