@@ -175,9 +175,12 @@ fn texts(codes: [Code]) -> List<Text> { codes.map(code => "{code}") }
 // Each unit is bought, and then comes back on one of four visits.
 type Visit = Int where 0 <= it < 4
 
+type Balance = Int where -50 <= it <= 1_000  // This covers some totals, and part of others.
+
 test "a sale and its returns agree with the model" (
   world: World,
   units: List<(ProductIndex, Visit)>,
+  balance: Balance,
 ) {
   is_older = world.is_member and each(false, true)  // It was saved when there was only one bill.
   var sale = real_sale(world, units.map(unit => unit.0), is_older)
@@ -189,7 +192,16 @@ test "a sale and its returns agree with the model" (
     plain_lowest(world, kept, shown)
   }
 
+  var redeemed = 0
+  if world.is_member and not is_older and each(false, true) {
+    sale.redeem(:all, balance)
+    redeemed = balance.clamp(0, sold.total)
+  }
+
+  // `paid` counts both money and points. The points go back first, so the money is all of the rest.
+  due = sold.total - redeemed
   var paid = sold.total, coupons = copy sold.coupons
+  expect sale.due() == due
   expect sale.bill.total == paid
   expect reply.total(sale).rows == sold.rows
   expect texts(sale.coupons()) == coupons
@@ -209,15 +221,17 @@ test "a sale and its returns agree with the model" (
     id = TransactionId { register: Register("east"), number: Number("{visit}") }
     outcome = sale.take_back(id, returned.map(product => sku_of(product)))
     expect outcome.kept.total == repriced.total
-    expect outcome.refund.yen == paid_before - paid
+    (money_before, money) = (min(paid_before, due), min(paid, due))
+    expect outcome.refund.yen == money_before - money
+    expect outcome.refund.restored == (paid_before - money_before) - (paid - money)
     expect reply.quote(outcome).rows == repriced.rows
     expect texts(outcome.refund.coupons) == coupons_before.filter(code => not coupons.has(code))
     expect texts(sale.coupons()) == coupons
-    expect outcome.refund.points == if world.is_member { paid_before / 30 - paid / 30 } else { 0 }
-    expect sale.points() == if world.is_member { paid / 30 } else { 0 }
+    expect outcome.refund.points == if world.is_member { money_before / 30 - money / 30 } else { 0 }
+    expect sale.points() == if world.is_member { money / 30 } else { 0 }
   }
 
-  expect sale.refunded() == sold.total and sale.coupons().is_empty()
+  expect sale.refunded() == due and sale.restored() == redeemed and sale.coupons().is_empty()
 }
 
 test "the order of scanning doesn't change a bill" (world: World, scanned: List<ProductIndex>) {

@@ -10,7 +10,8 @@ pub data Refund {
   id: TransactionId,
   returned: List<Sku>,
   yen: Yen,
-  points: Size,         // How many points the member loses.
+  points: Size,         // How many earned points the member loses.
+  restored: Size = 0,   // How many redeemed points the member gets back.
   coupons: List<Code>,  // The coupons that the member gets back.
 }
 
@@ -19,16 +20,27 @@ pub data Refund {
 pub type Sale {
   pub readonly member: Card?,
   pub readonly bill: Bill,
+  pub readonly redeemed: Size = 0,  // How much of the total is paid in points, at a yen each.
   pub readonly kept: List<Item>,
   pub readonly refunds: List<Refund> = [],
   deals: List<Deal>,
   yen_per_point: Count,
 }
-  // **Refunds never exceed the payment,** however the returns are split.
-  claim @refunds.sum(refund => refund.yen) <= @bill.total
+  claim @member is not none or @redeemed == 0
 
-  // A customer who has returned everything has had it all back.
-  claim if @kept.is_empty() { @refunds.sum(refund => refund.yen) == @bill.total }
+  // **Refunds never exceed the payment,** in money or in points, however the returns are split.
+  claim @refunds.sum(refund => refund.yen) <= @bill.total - @redeemed
+  claim @refunds.sum(refund => refund.restored) <= @redeemed
+
+  // A customer who has returned everything has had all of both back.
+  claim if @kept.is_empty() {
+    @refunds.sum(refund => refund.yen) == @bill.total - @redeemed
+      and @refunds.sum(refund => refund.restored) == @redeemed
+  }
+
+  // No money goes back until all of the points have.
+  claim @refunds.sum(refund => refund.yen) == 0
+    or @refunds.sum(refund => refund.restored) == @redeemed
 
   // **Points follow the money.** Those earned, less those taken back, are what the unrefunded
   // money earns.
@@ -36,8 +48,8 @@ pub type Sale {
     == if @member is none {
       0
     } else {
-      @bill.total / @yen_per_point
-        - (@bill.total - @refunds.sum(refund => refund.yen)) / @yen_per_point
+      (@bill.total - @redeemed) / @yen_per_point
+        - (@bill.total - @redeemed - @refunds.sum(refund => refund.yen)) / @yen_per_point
     }
 
 pub Sale is store.Row
@@ -46,6 +58,7 @@ pub fn Sale.new(items: [Item], deals: [Deal], member: Card?, yen_per_point: Coun
   // What can come back is just what was billed.
   claim result.bill == lowest.bill(items, deals) and result.kept == items
   claim result.refunds.is_empty()
+    and result.redeemed == 0
     and result.member == member
     and result.yen_per_point == yen_per_point
 
@@ -65,18 +78,56 @@ fn without_unused_coupons(deals: [Deal], bill: Bill) -> List<Deal> {
   deals.filter(deal => deal.coupon is not some(code) or used.has(code))
 }
 
+// How many points a member wants to pay with.
+pub type Redemption = all | exactly(Size)
+
+// Chooses how much of the total is paid in points, in place of any earlier choice.
+pub fn Sale.redeem(edit self, wanted: Redemption, balance: Int) {
+  proved require @member is not none and @refunds.is_empty()
+
+  points = match wanted {
+    :all => max(min(@bill.total, balance), 0)
+    :exactly(points) => points
+  }
+
+  if points > @bill.total { fail Refusal.over_total }
+  check_points(points, balance)
+  @redeemed = points
+}
+
+// A member who owes points can still pay with none.
+pub fn check_points(points: Size, balance: Int) {
+  if points > 0 and points > balance { fail Refusal.not_enough_points }
+}
+
+// The part of the total that's paid in money.
+pub fn Sale.due(self) -> Yen { @bill.total - @redeemed }
+
 pub fn Sale.change_from(self, tendered: Yen) -> Yen {
-  if tendered < @bill.total { fail Refusal.not_enough }
-  tendered - @bill.total
+  if tendered < @due() { fail Refusal.not_enough }
+  tendered - @due()
 }
 
 pub fn Sale.refunded(self) -> Yen { @refunds.sum(refund => refund.yen) }
 
-pub fn Sale.out_of_pocket(self) -> Yen {
-  claim result == @bill.total - @refunds.sum(refund => refund.yen)
+pub fn Sale.restored(self) -> Size { @refunds.sum(refund => refund.restored) }
 
-  @bill.total - @refunded()
+// The money that was paid, and hasn't been refunded.
+pub fn Sale.out_of_pocket(self) -> Yen {
+  claim result == @bill.total - @redeemed - @refunds.sum(refund => refund.yen)
+
+  @due() - @refunded()
 }
+
+// The points that were redeemed, and haven't been restored.
+pub fn Sale.points_spent(self) -> Size {
+  claim result == @redeemed - @refunds.sum(refund => refund.restored)
+
+  @redeemed - @restored()
+}
+
+// What's still paid toward the kept items, in money and points together.
+fn Sale.paid(self) -> Yen { @out_of_pocket() + @points_spent() }
 
 fn Sale.points_for(self, yen: Yen) -> Size {
   if @member is none { 0 } else { yen / @yen_per_point }
@@ -104,6 +155,7 @@ pub fn Sale.carries_on(self, earlier: Sale) -> Bool {
   added = @refunds[earlier.refunds.size..]
 
   @bill == earlier.bill
+    and @redeemed == earlier.redeemed
     and @member == earlier.member
     and @yen_per_point == earlier.yen_per_point
     and added.all(new => @refunds.count(refund => refund.id == new.id) == 1)
@@ -148,18 +200,20 @@ fn is_part_of(part: [Item], whole: [Item]) -> Bool {
 pub data Repricing { kept: Bill, refund: Refund }
 
 // Takes back one item for each product code, and refunds whatever the customer has paid beyond the
-// price of the rest.
+// price of the rest. That goes back as points first, and then as money.
 pub fn Sale.take_back(edit self, id: TransactionId, returned: [Sku]) -> Repricing {
   claim if fails { identical(self, old self) }
   claim if succeeds {
     @bill == old @bill
+      and @redeemed == old @redeemed
       and @member == old @member
       and @yen_per_point == old @yen_per_point
       and result.refund.id == id
       and result.refund.returned == returned
       and @refunds == old @refunds + [result.refund]
       and result.kept == lowest.bill(@kept, old @deals)
-      and result.refund.yen == max(old @out_of_pocket() - result.kept.total, 0)
+      and result.refund.yen + result.refund.restored == max(old @paid() - result.kept.total, 0)
+      and (result.refund.yen == 0 or result.refund.restored == old @points_spent())
   }
 
   // What's kept is repriced in the stated order too, through the deals that its bill is made from.
@@ -185,7 +239,7 @@ pub fn Sale.take_back(edit self, id: TransactionId, returned: [Sku]) -> Repricin
   }
 
   // The customer never ends up having paid more than the shelf prices of what they keep.
-  claim if succeeds { @out_of_pocket() <= @kept.sum(item => item.price) }
+  claim if succeeds { @paid() <= @kept.sum(item => item.price) }
 
   // **A coupon comes back** just when no kept item uses it, and the payment covers the kept items.
   claim if succeeds {
@@ -193,7 +247,7 @@ pub fn Sale.take_back(edit self, id: TransactionId, returned: [Sku]) -> Repricin
       result.refund.coupons.has(code)
         == ((old self).holds(code)
           and not has_coupon(result.kept, code)
-          and result.kept.total <= old @out_of_pocket())
+          and result.kept.total <= old @paid())
     }
   }
 
@@ -226,12 +280,12 @@ pub fn Sale.take_back(edit self, id: TransactionId, returned: [Sku]) -> Repricin
   }
 
   bill = lowest.bill(kept, @deals)
-  paid = @out_of_pocket()
+  paid = @paid()
 
   // Breaking up a bundle can make fewer items cost more. The customer isn't charged for that, but
   // then hasn't paid the price without the coupons either, so doesn't get those back.
   is_covered = bill.total <= paid
-  yen = if is_covered { paid - bill.total } else { 0 }
+  value = if is_covered { paid - bill.total } else { 0 }
   deals = if is_covered { without_unused_coupons(@deals, bill) } else { @deals }
 
   // Showing this here, before the sale changes, keeps the proof quick.
@@ -240,11 +294,14 @@ pub fn Sale.take_back(edit self, id: TransactionId, returned: [Sku]) -> Repricin
   )
 
   still_spent = Set.of(deals.filter_map(deal => deal.coupon))
+  restored = min(value, @points_spent())
+  yen = value - restored
   refund = Refund {
     id,
     returned,
     yen,
-    points: @points_for(paid) - @points_for(paid - yen),
+    points: @points() - @points_for(@out_of_pocket() - yen),
+    restored,
     coupons: @coupons().filter(code => not still_spent.has(code)),
   }
 
@@ -296,7 +353,7 @@ spec fn has_coupon(bill: Bill, code: Code) -> Bool {
 // A point for each whole `yen_per_point` that this member is still out of pocket.
 pub spec fn Sale.points_of(self, card: Card) -> Int {
   if @member != card { return 0 }
-  (@bill.total - @refunds.sum(refund => refund.yen)) / @yen_per_point
+  (@bill.total - @redeemed - @refunds.sum(refund => refund.yen)) / @yen_per_point
 }
 
 // No kept item fits two slots of one deal. A sale starts that way, and its returns leave it so.

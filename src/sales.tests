@@ -84,6 +84,41 @@ test "a coupon that the sale didn't spend has no part in its returns" {
   expect give_back(edit sale, "salmon").yen == 100  // The tuna and the tea cost 290.
 }
 
+test "all is the lesser of the total and the balance, and never below 0" {
+  (balance, redeemed) = each((-5, 0), (0, 0), (149, 149), (150, 150), (151, 150))
+  var sale = sell("tuna")
+  sale.redeem(:exactly(7), 7)
+  sale.redeem(:all, balance)
+  expect sale.redeemed == redeemed and sale.due() == 150 - redeemed
+}
+
+test "points have to fit the total and then the balance, but none always do" {
+  var sale = sell("tuna")
+  sale.redeem(:exactly(100), 100)
+  expect sale.redeem(:exactly(151), each(0, 1_000)) fails Refusal.over_total
+  expect sale.redeem(:exactly(150), 149) fails Refusal.not_enough_points
+  expect sale.redeem(:exactly(1), -5) fails Refusal.not_enough_points
+  expect sale.redeemed == 100
+
+  sale.redeem(:exactly(0), -5)
+  expect sale == sell("tuna")
+}
+
+test "a return that's worth nothing restores no points, and a later one restores them first" {
+  var sale = sell("salmon salmon salmon")
+  sale.redeem(:exactly(200), 200)
+  expect give_back(edit sale, "salmon") is Refund { yen: 0, points: 0, restored: 0, .. }
+  expect give_back(edit sale, "salmon") is Refund { yen: 0, points: 0, restored: 170, .. }
+  expect give_back(edit sale, "salmon") is Refund { yen: 150, points: 1, restored: 30, .. }
+}
+
+test "points count as payment for the kept items, so a coupon comes back though no money does" {
+  var sale = sell("pudding tuna", coupons: "a")
+  sale.redeem(:all, 1_000)
+  refund = give_back(edit sale, "pudding")
+  expect refund.yen == 0 and refund.restored == 170 and refund.coupons == [Code("a")]
+}
+
 // A sale as it was saved before members got the lowest of four bills: one bill from all the deals.
 pub fn older_sale(items: [Item], deals: [Deal], member: Card?, yen_per_point: Count) -> Sale {
   bill = pricing.price(items, deals)
@@ -114,6 +149,7 @@ type Alteration =
   | other_member
   | other_rate
   | other_bill
+  | other_payment
   | refund_edited
   | number_used_again
 
@@ -135,6 +171,7 @@ test "a sale carries on from an earlier one only by new returns" {
     :other_member => altered.member = Card("ken")
     :other_rate => altered.yen_per_point = 101
     :other_bill => altered.bill = sell("tuna pudding tuna plum bag", coupons: "b").bill
+    :other_payment => altered.redeemed = 1
     :refund_edited => altered.refunds[0].returned = [Sku("pudding"), Sku("plum")]
     :number_used_again => _ = altered.take_back(refund.id, [Sku("bag")])
   }
