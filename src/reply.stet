@@ -24,7 +24,7 @@ pub fn product(found: Product) -> Reply {
   Reply { fields: ["price={found.price}", "name={found.name}"] }
 }
 
-pub fn balance(points: Size) -> Reply { Reply { fields: ["balance={points}"] } }
+pub fn balance(points: Int) -> Reply { Reply { fields: ["balance={points}"] } }
 
 pub fn coupon(shown: Coupon) -> Reply { Reply { fields: ["offer={shown.offer}"] } }
 

@@ -141,6 +141,14 @@ pub fn Sale.points(self) -> Size {
   @points_for(@out_of_pocket())
 }
 
+// What this sale and its returns have added to the member's balance.
+pub fn Sale.net_points(self) -> Int {
+  claim never panics
+  claim result == if @member is some(card) { @points_of(card) - @points_spent_by(card) } else { 0 }
+
+  @points() - @points_spent()
+}
+
 // The coupons that this sale has spent, and hasn't given back.
 pub fn Sale.coupons(self) -> List<Code> {
   claim every code: Code { result.has(code) == @holds(code) }
@@ -354,6 +362,12 @@ spec fn has_coupon(bill: Bill, code: Code) -> Bool {
 pub spec fn Sale.points_of(self, card: Card) -> Int {
   if @member != card { return 0 }
   (@bill.total - @redeemed - @refunds.sum(refund => refund.yen)) / @yen_per_point
+}
+
+// The points that this member redeemed on the sale, and hasn't had back.
+pub spec fn Sale.points_spent_by(self, card: Card) -> Int {
+  if @member != card { return 0 }
+  @redeemed - @refunds.sum(refund => refund.restored)
 }
 
 // No kept item fits two slots of one deal. A sale starts that way, and its returns leave it so.

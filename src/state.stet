@@ -9,7 +9,7 @@ import ./refusal { Refusal }
 import ./returns { Return }
 import ./sales { Refund, Sale }
 
-data Member { points: Size = 0 }
+data Member { points: Int = 0 }  // A return can take this below zero.
 data IssuedCoupon { owner: Card, offer: OfferId, spent_on: TransactionId? = none }
 
 pub type State {
@@ -34,6 +34,12 @@ pub State is saved_state.Stored {
       keeps_owners(before, after),
     )
     proved require kept_owners
+
+    had_points = tx.keeps_rule(
+      "a new sale redeems only points that its member had",
+      redeems_own_points(before, after),
+    )
+    proved require had_points
 
     are_coupons_matched = coupons_match(before, after)
     tx.guard_rule(
@@ -68,6 +74,16 @@ fn keeps_owners(before: State, after: State) -> Bool {
     })
 }
 
+fn redeems_own_points(before: State, after: State) -> Bool {
+  after.sales.all_changes(before.sales, (_, old_sale, new_sale) => {
+    sale = new_sale else return true
+    if old_sale is not none or sale.redeemed == 0 { return true }
+    sale.member is some(card)
+      and before.members.get(card) is some(member)
+      and sale.redeemed <= member.points
+  })
+}
+
 fn coupons_match(before: State, after: State) -> Bool {
   coupons_agree = after.coupons.all_changes(before.coupons, (code, old_coupon, new_coupon) => {
     match (old_coupon?.spent_on, new_coupon?.spent_on) {
@@ -100,24 +116,26 @@ fn State.sale_uses(self, id: TransactionId, code: Code) -> Bool {
   @sales.read(id, sale => sale.coupons().has(code)) == true
 }
 
-// Guests' sales are counted under this card. Any will do, since they earn nothing.
+// Guests' sales are counted under this card. Any will do, since they earn and redeem nothing.
 const no_card: Card = Card("guest")
 
 fn points_match(before: State, after: State) -> Bool {
   after.sales.totals_match(
     before.sales,
     key: sale => sale.member else no_card,
-    amount: sale => sale.points(),
+    amount: sale => sale.net_points(),
     totals: after.members,
     totals_before: before.members,
     total: member => member.points,
   )
 }
 
-// **A member's balance** is what their own sales still earn.
+// **A member's balance** is what their own sales still earn, less the points that they've redeemed
+// and not had back.
 spec fn State.balances_are_right(self) -> Bool {
   every card: Card {
-    (@members.row(card)?.points else 0) == @sales.sum(sale => sale.points_of(card))
+    (@members.row(card)?.points else 0)
+      == @sales.sum(sale => sale.points_of(card) - sale.points_spent_by(card))
   }
 }
 
@@ -153,7 +171,7 @@ pub fn State.enroll(edit self, card: Card) {
   @members.insert(card, Member {})
 }
 
-pub fn State.points(self, card: Card) -> Size {
+pub fn State.points(self, card: Card) -> Int {
   member = @members.get(card) else fail Refusal.unknown_member
   member.points
 }
@@ -263,19 +281,28 @@ pub fn State.record_sale(edit self, id: TransactionId, sale: Sale) {
   claim if succeeds { @sales.row(id) == sale } else { identical(self, old self) }
   claim if (old self).coupons_are_right() { @coupons_are_right() }
 
-  // It's accepted just when its number is new, and its coupons are its member's and unspent.
+  // It's accepted just when its number is new, its coupons are its member's and unspent, and its
+  // member has any points that it redeems.
   claim succeeds
-    == ((old @sales).row(id) is none and every code: Code {
-      if sale.holds(code) { (old self).can_spend(code, sale.member) }
-    })
+    == ((old @sales).row(id) is none
+      and every code: Code {
+        if sale.holds(code) { (old self).can_spend(code, sale.member) }
+      }
+      and (old self).can_redeem(sale))
 
   @check_new_sale(id)
   coupons = sale.coupons()
   @check_spendable(coupons, sale.member)
+  if sale.member is some(card) { sales.check_points(sale.redeemed, @points(card)) }
 
   @set_spent_on(coupons, id)
-  if sale.member is some(card) { @adjust_points(card, sale.points()) }
+  if sale.member is some(card) { @adjust_points(card, sale.net_points()) }
   @sales.insert(id, sale)
+}
+
+spec fn State.can_redeem(self, sale: Sale) -> Bool {
+  card = sale.member else return true
+  @members.row(card) is some(member) and (sale.redeemed == 0 or sale.redeemed <= member.points)
 }
 
 pub fn State.record_return(edit self, request: Return) -> Refund {
@@ -291,7 +318,7 @@ pub fn State.record_return(edit self, request: Return) -> Refund {
 
   var sale = @sale(request.receipt)
   refund = request.apply(edit sale)
-  if sale.member is some(card) { @adjust_points(card, -refund.points) }
+  if sale.member is some(card) { @adjust_points(card, refund.restored - refund.points) }
   @set_spent_on(refund.coupons, none)
 
   @sales.put(request.receipt, sale)

@@ -1,6 +1,7 @@
 // These tests break each of the store's rules on purpose, which the commands never do. The last one
 // checks that the rules refuse nothing that the commands do.
 import ./names { Number, Register, Sku }
+import ./sales { Redemption }
 import ./samples { dessert_coupons, items_of, sample_catalog }
 
 fn id_of(number: Str) -> TransactionId {
@@ -104,6 +105,30 @@ test "points can't go to the wrong member, or pass from one to another" {
   })
 }
 
+// Hana has 1 point. This sale earns her 2 more, which can't pay for it.
+fn pudding_sale_for_points(points: Size) -> Sale {
+  var sale = pudding_sale("")
+  sale.redeem(:exactly(points), points)
+  sale
+}
+
+test "a sale can't redeem points that its member didn't have" {
+  points = each(1, 2)
+  is_sale_allowed = is_allowed(state => {
+    state.sales.insert(id_of("2"), pudding_sale_for_points(points))
+    state.adjust_points(Card("hana"), 2 - points)
+  })
+
+  expect is_sale_allowed == (points == 1)
+}
+
+test "a sale can't redeem points without taking them" {
+  expect not is_allowed(state => {
+    state.sales.insert(id_of("2"), pudding_sale_for_points(1))
+    state.adjust_points(Card("hana"), 2)
+  })
+}
+
 test "a sale can't be replaced" {
   expect not is_allowed(state => {
     state.sales.put(id_of("1"), pudding_sale(""))
@@ -135,7 +160,7 @@ test "a refund can't be forgotten" {
 type Few = Int where 0 <= it < 3  // With few names, sales often share a member or a coupon.
 
 type Visit =
-  | buy(member: Few?, products: List<Few>, coupons: List<Few>)
+  | buy(member: Few?, products: List<Few>, coupons: List<Few>, points: Redemption)
   | bring_back(receipt: Size, places: List<Size>)
 
 // A member can have the card that the rule on points counts guests' sales under.
@@ -143,7 +168,14 @@ fn card_of(member: Few) -> Card { Card(["hana", "ken", "guest"][member]) }
 
 fn code_of(card: Card, number: Few) -> Code { Code("{card}-{number}") }
 
-fn State.buy(edit self, id: TransactionId, member: Card?, products: [Few], coupons: [Few]) {
+fn State.buy(
+  edit self,
+  id: TransactionId,
+  member: Card?,
+  products: [Few],
+  coupons: [Few],
+  points: Redemption,
+) {
   var shown = List<Coupon>()
   if member is some(card) {
     for number in coupons {
@@ -154,7 +186,12 @@ fn State.buy(edit self, id: TransactionId, member: Card?, products: [Few], coupo
 
   items = products.flat_map(product => items_of(["salmon", "green-tea", "pudding"][product]))
   deals = sample_catalog().deals(items, member is not none, shown)
-  @record_sale(id, Sale(items, deals, member, 170))
+  var sale = Sale(items, deals, member, 170)
+  if member is some(card) {
+    sale.redeem(points, @points(card)) catch :over_total | :not_enough_points {}
+  }
+
+  @record_sale(id, sale)
 }
 
 fn State.bring_back(edit self, id: TransactionId, receipt: TransactionId, places: [Size]) {
@@ -179,8 +216,8 @@ test "the rules allow any series of sales and returns" (visits: List<Visit>) {
     id = id_of("{number}")
     before = copy state
     match visit {
-      :buy(member, products, coupons) => {
-        state.buy(id, member.map(it => card_of(it)), products, coupons)
+      :buy(member, products, coupons, points) => {
+        state.buy(id, member.map(it => card_of(it)), products, coupons, points)
         receipts.push(id)
       }
       :bring_back(receipt, places) => if not receipts.is_empty() {
