@@ -70,13 +70,22 @@ pub fn run(edit stage: Stage, catalog: Catalog, command: Command) -> Reply {
     or (old stage is :refunding(_) and command is :refund)
   claim if not may_save { saved_state.Database.change never called }
 
-  // **A total freezes the basket.** It stays as it is until it's paid or canceled.
+  // **A total freezes the basket.** It stays as it is until it's paid or canceled, and `REDEEM`
+  // changes only how much of it is paid in points.
   claim if succeeds {
-    (command is :total) == (stage is :paying(_, _) | :refunding(_))
+    (command is :total | :redeem(_)) == (stage is :paying(_, _) | :refunding(_))
   }
 
-  claim if old stage is :paying(_, _) | :refunding(_) {
+  claim if old stage is :paying(_, _) | :refunding(_) and command is not :redeem(_) {
     stage == old stage or (stage is :ready(_) and command is :pay(_) | :refund | :cancel)
+  }
+
+  claim if succeeds and command is :redeem(_) {
+    old stage is :paying(id, earlier)
+      and stage is :paying(same_id, sale)
+      and same_id == id
+      and sale.differs_only_in_redeemed(earlier)
+      and result == reply.redeemed(sale)
   }
 
   // A refused request leaves the stage and its basket or return as they were.
@@ -90,17 +99,21 @@ pub fn run(edit stage: Stage, catalog: Catalog, command: Command) -> Reply {
     state.State.enroll never called and state.State.issue never called
   }
 
-  // **`PAY` saves the sale that `TOTAL` showed,** and only for enough money.
+  // **`PAY` saves the sale that `TOTAL` showed,** with the points that `REDEEM` last showed, and
+  // only for enough money to cover the rest.
   claim if succeeds and old stage is :scanning(basket) and stage is :paying(id, sale) {
     id == basket.id and sale == basket.total(catalog) and result == reply.total(sale)
   }
 
   claim before state.State.record_sale(_, id, sale) {
-    old stage == :paying(id, sale) and command is :pay(tendered) and tendered >= sale.bill.total
+    old stage == :paying(id, sale)
+      and command is :pay(tendered)
+      and tendered + sale.redeemed >= sale.bill.total
   }
 
   claim if succeeds and old stage is :paying(id, sale) and command is :pay(tendered) {
-    tendered >= sale.bill.total and result == reply.paid(id, tendered - sale.bill.total)
+    tendered + sale.redeemed >= sale.bill.total
+      and result == reply.paid(id, sale, tendered + sale.redeemed - sale.bill.total)
   }
 
   // Neither a payment nor a refund is confirmed until the store has taken it.
@@ -129,7 +142,7 @@ pub fn run(edit stage: Stage, catalog: Catalog, command: Command) -> Reply {
     :office => run_office(catalog, command)
     :ready(register) => run_ready(register, catalog, command)
     :scanning(basket) => run_scanning(edit basket, catalog, command)
-    :paying(id, sale) => run_paying(id, sale, command)
+    :paying(id, sale) => run_paying(id, edit sale, command)
     :returning(request) => run_returning(edit request, command)
     :refunding(request) => run_refunding(request, command)
   }
@@ -212,12 +225,18 @@ fn run_scanning(edit basket: Basket, catalog: Catalog, command: Command) -> Step
   }
 }
 
-fn run_paying(id: TransactionId, sale: Sale, command: Command) -> Step {
+fn run_paying(id: TransactionId, edit sale: Sale, command: Command) -> Step {
   match command {
+    :redeem(wanted) => {
+      // This doesn't reserve the points, so `PAY` checks the balance again.
+      member = sale.member else fail Refusal.needs_member
+      sale.redeem(wanted, state.look_up(saved => saved.points(member)))
+      Step { reply: reply.redeemed(sale) }
+    }
     :pay(tendered) => {
       change = sale.change_from(tendered)
       state.change(saved => saved.record_sale(id, sale))
-      Step { reply: reply.paid(id, change), next: :ready(id.register) }
+      Step { reply: reply.paid(id, sale, change), next: :ready(id.register) }
     }
     :cancel => Step { next: :ready(id.register) }
     else => fail Refusal.out_of_turn

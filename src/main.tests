@@ -413,22 +413,26 @@ test "a payment spends the coupons that gave a discount, and no others" {
 
 type Abandonment = cancel | too_little | hang_up | go_silent | power_failure
 
+// Leaves east's total unpaid.
+fn abandon(how: Abandonment, due: Int) {
+  match how {
+    :cancel => expect send("east", "CANCEL") == "OK ready"
+    :too_little => expect send("east", "PAY {due - 1}") == "ERR paying not_enough"
+    :hang_up => reconnect("east")
+    :go_silent => {
+      wait(16m, jumps: 4)
+      expect write_bytes("east", "", 1s).bytes() == "BYE idle\n"
+      reconnect("west")
+    }
+    :power_failure => cut_the_power()
+  }
+}
+
 test "an abandoned basket uses up no coupon, and earns no points" {
   how = each(Abandonment.all)
   with_coupon(() => {
     expect send_all("east", "OPEN 1, {pudding_with_coupon}").contains("coupon=c1")
-    match how {
-      :cancel => expect send("east", "CANCEL") == "OK ready"
-      :too_little => expect send("east", "PAY 169") == "ERR paying not_enough"
-      :hang_up => reconnect("east")
-      :go_silent => {
-        wait(16m, jumps: 4)
-        expect write_bytes("east", "", 1s).bytes() == "BYE idle\n"
-        reconnect("west")
-      }
-      :power_failure => cut_the_power()
-    }
-
+    abandon(how, due: 170)
     expect not is_coupon_spent()
     expect send("west", "POINTS hana") == "OK ready balance=0"
   })
@@ -774,6 +778,129 @@ test "a coupon comes back once the kept items are cheaper without it, though one
     expect is_coupon_spent()
     expect send("east", "REFUND") == "OK ready refund=140 points=-1 coupons=c1"
     expect not is_coupon_spent()
+  })
+}
+
+// ## Paying with points
+
+// Hana has the coupon c1, and 220 points from the receipt east/100, for 100 puddings.
+fn with_points(scenario: fn()) {
+  with_coupon(() => {
+    puddings = "SCAN pudding, ".repeat(100)
+    expect send_all("east", "OPEN 100, MEMBER hana, {puddings}TOTAL, PAY 22000, POINTS hana")
+      == "OK ready balance=220"
+    scenario()
+  })
+}
+
+fn expect_balance(points: Int) {
+  expect send("office", "POINTS hana") == "OK office balance={points}"
+}
+
+const tuna_for_points = "MEMBER hana, SCAN tuna, TOTAL, REDEEM all"
+
+test "points pay for part of a total, and only the money earns more" {
+  with_points(() => {
+    bill = total_for_hana("salmon tuna green-tea pudding", ["c1"])
+    expect last_line(bill) == "OK paying total=560 points=5"
+    expect send("east", "REDEEM 100") == "OK paying redeemed=100 due=460 points=4"
+    expect send("east", "PAY 459") == "ERR paying not_enough"
+    expect_balance(220)
+
+    expect send("east", "PAY 500") == "OK ready receipt=east/1 change=40 redeemed=100"
+    expect_balance(124)
+    expect is_coupon_spent()
+    expect send("east", "RECEIPT east/1").lines().first_items(6) == bill.lines().first_items(6)
+  })
+}
+
+test "points can pay for a whole sale, which survives a kill" {
+  with_points(() => {
+    expect send_all("east", "OPEN 1, {tuna_for_points}") == "OK paying redeemed=150 due=0 points=0"
+    expect send("east", "PAY 0") == "OK ready receipt=east/1 change=0 redeemed=150"
+    expect_balance(70)
+
+    scenarios.kill()
+    start([])
+    reconnect("office")
+    expect_balance(70)
+  })
+}
+
+test "a refused REDEEM leaves the earlier choice standing" {
+  with_points(() => {
+    expect send_all("east", "OPEN 1, MEMBER hana, SCAN pudding, SCAN pudding, REDEEM 5")
+      == "ERR scanning out_of_turn"
+    expect send_all("east", "TOTAL, REDEEM 41") == "OK paying redeemed=41 due=399 points=3"
+    for points in ["-1", "+1", "1.0", "ALL", "", "1 2", "all 1", "9000000000000000000"] {
+      expect send("east", "REDEEM {points}") == "ERR paying bad_arguments"
+    }
+
+    expect send("east", "REDEEM 441") == "ERR paying over_total"
+    expect send("east", "REDEEM 221") == "ERR paying not_enough_points"
+    expect send("east", "SCAN tuna") == "ERR paying out_of_turn"
+    expect send("east", "PAY 400") == "OK ready receipt=east/1 change=1 redeemed=41"
+    expect_balance(182)
+  })
+}
+
+test "only a member's total takes REDEEM" {
+  with_sale(() => {
+    _ = send_all("east", "OPEN 2, SCAN tuna, TOTAL")
+    expect send("east", "REDEEM -1") == "ERR paying bad_arguments"
+    for points in ["0", "all", "151"] {
+      expect send("east", "REDEEM {points}") == "ERR paying needs_member"
+    }
+
+    expect send("office", "REDEEM 1") == "ERR office out_of_turn"
+    expect send("west", "REDEEM 1") == "ERR ready out_of_turn"
+    expect send_all("west", "RETURN 7 east/1, SCAN tuna, REDEEM 1") == "ERR returning out_of_turn"
+    expect send_all("west", "TOTAL, REDEEM 1") == "ERR refunding out_of_turn"
+  })
+}
+
+test "an abandoned basket takes no points, and REDEEM 0 undoes a choice" {
+  how = each(Abandonment.all)
+  with_points(() => {
+    expect send_all("east", "OPEN 1, {tuna_for_points}").contains("redeemed=150")
+    if how is :too_little { expect send("east", "REDEEM 149").contains("due=1") }
+    abandon(how, due: 1)
+    expect send("west", "POINTS hana") == "OK ready balance=220"
+
+    expect send_all("west", "OPEN 1, {tuna_for_points}, REDEEM 0")
+      == "OK paying redeemed=0 due=150 points=1"
+    expect send("west", "PAY 150") == "OK ready receipt=west/1 change=0"
+    expect send("west", "POINTS hana") == "OK ready balance=221"
+  })
+}
+
+test "a register whose points have gone can choose again, and pay" {
+  with_points(() => {
+    for client in ["east", "west"] {
+      expect send_all(client, "OPEN 1, {tuna_for_points}")
+        == "OK paying redeemed=150 due=0 points=0"
+    }
+
+    expect send("east", "PAY 0").starts_with("OK ready")
+    expect send("west", "PAY 0") == "ERR paying not_enough_points"
+    expect send("west", "REDEEM all") == "OK paying redeemed=70 due=80 points=0"
+    expect send("west", "PAY 80") == "OK ready receipt=west/1 change=0 redeemed=70"
+    expect_balance(0)
+  })
+}
+
+test "PAY's other refusals come before not_enough_points" {
+  with_points(() => {
+    expect send("east-again", "HELLO {token_of("east")}") == "OK ready"
+    for client in ["east", "east-again", "west"] {
+      _ = send_all(client, "OPEN 1, {pudding_with_coupon}, REDEEM 150")
+    }
+
+    expect send("east", "PAY 20").starts_with("OK ready")
+    expect send("east-again", "PAY 19") == "ERR paying not_enough"
+    expect send("east-again", "PAY 20") == "ERR paying duplicate"
+    expect send("west", "PAY 20") == "ERR paying coupon_spent"
+    expect_balance(70)
   })
 }
 

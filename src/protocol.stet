@@ -2,6 +2,7 @@
 import ./names { Card, Code, is_name, Number, OfferId, Register, Sku, TransactionId }
 import ./offers { Yen }
 import ./refusal { Refusal }
+import ./sales { Redemption }
 
 pub type Command =
   | enroll(Card)
@@ -12,6 +13,7 @@ pub type Command =
   | member(Card)
   | coupon(Code)
   | total
+  | redeem(Redemption)
   | pay(tendered: Yen)
   | begin_return(Number, receipt: TransactionId)
   | refund
@@ -38,6 +40,8 @@ pub fn parse(line: [u8]) -> Command? {
     ["MEMBER", card] => :member(Card(parse_name(card)))
     ["COUPON", code] => :coupon(Code(parse_name(code)))
     ["TOTAL"] => :total
+    ["REDEEM", "all"] => :redeem(:all)
+    ["REDEEM", points] => :redeem(:exactly(parse_yen(points)))
     ["PAY", tendered] => :pay(parse_yen(tendered))
     ["RETURN", number, receipt] => :begin_return(Number(parse_name(number)), parse_id(receipt))
     ["REFUND"] => :refund
@@ -50,8 +54,8 @@ pub fn parse(line: [u8]) -> Command? {
 }
 
 fn is_command(word: Str) -> Bool {
-  word is "ENROLL" | "ISSUE" | "OPEN" | "SCAN" | "VOID" | "MEMBER" | "COUPON" | "TOTAL" | "PAY"
-    | "RETURN" | "REFUND" | "CANCEL" | "RECEIPT" | "POINTS"
+  word is "ENROLL" | "ISSUE" | "OPEN" | "SCAN" | "VOID" | "MEMBER" | "COUPON" | "TOTAL" | "REDEEM"
+    | "PAY" | "RETURN" | "REFUND" | "CANCEL" | "RECEIPT" | "POINTS"
 }
 
 fn parse_name(word: Str) -> Text {

@@ -13,7 +13,7 @@ pub type Refusal =
   | unknown_receipt
   | unknown_member
   | has_member      // The basket has a member already.
-  | needs_member    // A coupon can only be shown after the member's card.
+  | needs_member    // Coupons and points can only be used with the member's card.
   | unknown_coupon  // There's no such coupon, or it's another member's.
   | coupon_spent
   | unknown_offer   // The catalog has no such offer for coupons, or no longer has.

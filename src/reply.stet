@@ -35,8 +35,14 @@ pub fn total(sale: Sale) -> Reply {
   }
 }
 
-pub fn paid(id: TransactionId, change: Yen) -> Reply {
-  Reply { fields: ["receipt={id.text()}", "change={change}"] }
+pub fn redeemed(sale: Sale) -> Reply {
+  Reply { fields: ["redeemed={sale.redeemed}", "due={sale.due()}", "points={sale.points()}"] }
+}
+
+pub fn paid(id: TransactionId, sale: Sale, change: Yen) -> Reply {
+  var fields: List<Text> = ["receipt={id.text()}", "change={change}"]
+  if sale.redeemed > 0 { fields.push("redeemed={sale.redeemed}") }
+  Reply { fields }
 }
 
 pub fn receipt(sale: Sale) -> Reply {

@@ -83,7 +83,8 @@ pub type Redemption = all | exactly(Size)
 
 // Chooses how much of the total is paid in points, in place of any earlier choice.
 pub fn Sale.redeem(edit self, wanted: Redemption, balance: Int) {
-  proved require @member is not none and @refunds.is_empty()
+  proved require @member is not none
+  require @refunds.is_empty()
 
   points = match wanted {
     :all => max(min(@bill.total, balance), 0)
@@ -368,6 +369,15 @@ pub spec fn Sale.points_of(self, card: Card) -> Int {
 pub spec fn Sale.points_spent_by(self, card: Card) -> Int {
   if @member != card { return 0 }
   @redeemed - @refunds.sum(refund => refund.restored)
+}
+
+pub spec fn Sale.differs_only_in_redeemed(self, other: Sale) -> Bool {
+  @member == other.member
+    and @bill == other.bill
+    and @kept == other.kept
+    and @refunds == other.refunds
+    and @deals == other.deals
+    and @yen_per_point == other.yen_per_point
 }
 
 // No kept item fits two slots of one deal. A sale starts that way, and its returns leave it so.
