@@ -127,11 +127,11 @@ pub fn run(edit stage: Stage, catalog: Catalog, command: Command) -> Reply {
 
   // **`REFUND` pays what `TOTAL` quoted.** Both replies show the quote of the one frozen return.
   claim if succeeds and old stage is :returning(request) and stage is :refunding(frozen) {
-    frozen == request and result == reply.quote(frozen.quote())
+    frozen == request and result == reply.quote(frozen.sale, frozen.quote())
   }
 
   claim if succeeds and old stage is :refunding(frozen) and command is :refund {
-    if frozen.quote() returns quoted { result == reply.refunded(quoted.refund) }
+    if frozen.quote() returns quoted { result == reply.refunded(frozen.sale, quoted.refund) }
   }
 
   claim before state.State.record_return(_, request) {
@@ -250,7 +250,7 @@ fn run_returning(edit request: Return, command: Command) -> Step {
       request.void(sku)
       Step {}
     }
-    :total => Step { reply: reply.quote(request.quote()), next: :refunding(request) }
+    :total => Step { reply: reply.quote(request.sale, request.quote()), next: :refunding(request) }
     :cancel => Step { next: :ready(request.id.register) }
     else => fail Refusal.out_of_turn
   }
@@ -260,7 +260,7 @@ fn run_refunding(request: Return, command: Command) -> Step {
   match command {
     :refund => {
       refund = state.change(saved => saved.record_return(request))
-      Step { reply: reply.refunded(refund), next: :ready(request.id.register) }
+      Step { reply: reply.refunded(request.sale, refund), next: :ready(request.id.register) }
     }
     :cancel => Step { next: :ready(request.id.register) }
     else => fail Refusal.out_of_turn

@@ -904,6 +904,96 @@ test "PAY's other refusals come before not_enough_points" {
   })
 }
 
+// Returns these products at west, and checks that REFUND gives what TOTAL quoted.
+fn expect_return(numbers: Str, skus: Str, kept: Int, refund: Str) {
+  scans = skus.words().map(sku => "SCAN {sku}").join(", ")
+  expect last_line(send_all("west", "RETURN {numbers}, {scans}, TOTAL"))
+    == "OK refunding kept={kept} {refund}"
+  expect send("west", "REFUND") == "OK ready {refund}"
+}
+
+test "returns give back the redeemed points first, and then the money" {
+  with_points(() => {
+    _ = total_for_hana("salmon tuna green-tea pudding", ["c1"])
+    expect last_line(send_all("east", "REDEEM 100, PAY 500, RECEIPT east/1"))
+      == "OK ready total=560 refunded=0 points=4 redeemed=100 restored=0"
+
+    expect_return("2 east/1", "green-tea", kept: 500, refund: "refund=0 points=0 restored=60")
+    expect_balance(184)
+
+    refund = "refund=130 points=-1 restored=40 coupons=c1"
+    expect_return("3 east/1", "pudding", kept: 330, refund: refund)
+    expect_balance(223)
+    expect send("office", "RECEIPT east/1").lines().last_items(3) == [
+      "REFUND west/2 items=green-tea refund=0 points=0 restored=60",
+      "REFUND west/3 items=pudding {refund}",
+      "OK office total=560 refunded=130 points=3 redeemed=100 restored=100",
+    ]
+
+    expect_return("4 east/1", "salmon tuna", kept: 0, refund: "refund=330 points=-3 restored=0")
+    expect_balance(220)
+  })
+}
+
+test "a sale that was all points gives back no money, even after a restart" {
+  with_points(() => {
+    expect send_all("east", "OPEN 1, {tuna_for_points}, PAY 0").starts_with("OK ready")
+    cut_the_power()
+
+    expect_return("2 east/1", "tuna", kept: 0, refund: "refund=0 points=0 restored=150")
+    expect_balance(220)
+  })
+}
+
+test "a sale whose REDEEM was undone has no new fields on its returns or its receipt" {
+  with_points(() => {
+    _ = send_all("east", "OPEN 1, {tuna_for_points}, REDEEM 0, PAY 150")
+    expect_return("2 east/1", "tuna", kept: 0, refund: "refund=150 points=-1")
+    expect send("east", "RECEIPT east/1").lines().last_items(2) == [
+      "REFUND west/2 items=tuna refund=150 points=-1",
+      "OK ready total=150 refunded=150 points=0",
+    ]
+  })
+}
+
+test "a member who returns goods after spending their points owes them, and can still shop" {
+  with_points(() => {
+    expect send_all("east", "OPEN 1, MEMBER hana, SCAN pudding, TOTAL, REDEEM all, PAY 0")
+      == "OK ready receipt=east/1 change=0 redeemed=220"
+    expect_return("2 east/100", "pudding ".repeat(5), kept: 20900, refund: "refund=1100 points=-11")
+    cut_the_power()
+    expect_balance(-11)
+
+    expect send_all("east", "OPEN 3, MEMBER hana") == "OK scanning balance=-11"
+    expect send_all("east", "SCAN pudding, SCAN pudding, TOTAL, REDEEM 1")
+      == "ERR paying not_enough_points"
+    for points in ["0", "all"] {
+      expect send("east", "REDEEM {points}") == "OK paying redeemed=0 due=440 points=4"
+    }
+
+    expect send("east", "PAY 440") == "OK ready receipt=east/3 change=0"
+    expect_balance(-7)
+
+    expect_return("4 east/1", "pudding", kept: 0, refund: "refund=0 points=0 restored=220")
+    expect_balance(213)
+  })
+}
+
+test "PAY takes the points that were chosen, if the balance still covers them without its own" {
+  with_points(() => {
+    _ = total_for_hana("pudding ".repeat(10))
+    expect send("east", "REDEEM all") == "OK paying redeemed=220 due=1980 points=19"
+    expect_return("2 east/100", "pudding", kept: 21780, refund: "refund=220 points=-3")
+    expect send("east", "PAY 1980") == "ERR paying not_enough_points"
+
+    expect send_all("west", "OPEN 3, MEMBER hana, SCAN pudding, SCAN pudding, TOTAL, PAY 440")
+      .starts_with("OK ready")
+    expect_balance(221)
+    expect send("east", "PAY 1980") == "OK ready receipt=east/1 change=0 redeemed=220"
+    expect_balance(20)
+  })
+}
+
 // ## A new catalog
 
 fn restart_with_catalog(contents: [u8]) {

@@ -224,7 +224,7 @@ test "a sale and its returns agree with the model" (
     (money_before, money) = (min(paid_before, due), min(paid, due))
     expect outcome.refund.yen == money_before - money
     expect outcome.refund.restored == (paid_before - money_before) - (paid - money)
-    expect reply.quote(outcome).rows == repriced.rows
+    expect reply.quote(sale, outcome).rows == repriced.rows
     expect texts(outcome.refund.coupons) == coupons_before.filter(code => not coupons.has(code))
     expect texts(sale.coupons()) == coupons
     expect outcome.refund.points == if world.is_member { money_before / 30 - money / 30 } else { 0 }

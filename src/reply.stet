@@ -47,28 +47,38 @@ pub fn paid(id: TransactionId, sale: Sale, change: Yen) -> Reply {
 
 pub fn receipt(sale: Sale) -> Reply {
   refund_rows = sale.refunds.map(refund => {
-    "REFUND {refund.id.text()} items={commas(refund.returned)} {refund_fields(refund).join(" ")}"
+    amounts = refund_fields(sale, refund).join(" ")
+    "REFUND {refund.id.text()} items={commas(refund.returned)} {amounts}"
   })
 
-  Reply {
-    rows: bill_rows(sale.bill) + refund_rows,
-    fields: ["total={sale.bill.total}", "refunded={sale.refunded()}", "points={sale.points()}"],
+  var fields: List<Text> = [
+    "total={sale.bill.total}",
+    "refunded={sale.refunded()}",
+    "points={sale.points()}",
+  ]
+  if sale.redeemed > 0 {
+    fields += ["redeemed={sale.redeemed}", "restored={sale.restored()}"]
   }
+
+  Reply { rows: bill_rows(sale.bill) + refund_rows, fields }
 }
 
 pub fn returned_item(item: Item) -> Reply { Reply { fields: ["price={item.price}"] } }
 
-pub fn quote(repricing: Repricing) -> Reply {
+pub fn quote(sale: Sale, repricing: Repricing) -> Reply {
   Reply {
     rows: bill_rows(repricing.kept),
-    fields: ["kept={repricing.kept.total}"] + refund_fields(repricing.refund),
+    fields: ["kept={repricing.kept.total}"] + refund_fields(sale, repricing.refund),
   }
 }
 
-pub fn refunded(refund: Refund) -> Reply { Reply { fields: refund_fields(refund) } }
+pub fn refunded(sale: Sale, refund: Refund) -> Reply {
+  Reply { fields: refund_fields(sale, refund) }
+}
 
-fn refund_fields(refund: Refund) -> List<Text> {
+fn refund_fields(sale: Sale, refund: Refund) -> List<Text> {
   var fields: List<Text> = ["refund={refund.yen}", "points={-refund.points}"]
+  if sale.redeemed > 0 { fields.push("restored={refund.restored}") }
   if not refund.coupons.is_empty() { fields.push("coupons={commas(refund.coupons)}") }
   fields
 }

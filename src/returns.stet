@@ -7,7 +7,7 @@ import ./sales { Refund, Repricing, Sale }
 pub type Return {
   pub readonly id: TransactionId,
   pub readonly receipt: TransactionId,
-  sale: Sale,  // As it was when the return began.
+  pub readonly sale: Sale,  // As it was when the return began.
   returned: List<Sku> = [],
 }
   // All that has been scanned can come back.

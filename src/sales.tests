@@ -134,7 +134,7 @@ test "an older sale keeps its bill, and its returns get the lowest" {
 
   sold = copy sale
   id = TransactionId { register: Register("east"), number: Number("2") }
-  expect reply.quote(sale.take_back(id, [Sku("bag")])).fields
+  expect reply.quote(sold, sale.take_back(id, [Sku("bag")])).fields
     == ["kept=460", "refund=113", "points=-1"]
   expect sale.bill == sold.bill and sale.carries_on(sold)
 }
