@@ -994,6 +994,72 @@ test "PAY takes the points that were chosen, if the balance still covers them wi
   })
 }
 
+test "when two registers pay with the same points at once, only one sale takes them" {
+  (other, refusal) = each(("west", "not_enough_points"), ("east-again", "duplicate"))
+  with_points(() => {
+    expect send("east-again", "HELLO {token_of("east")}") == "OK ready"
+    both = ["east", other]
+    for client in both { _ = send_all(client, "OPEN 1, {tuna_for_points}") }
+
+    replies = simulate(only: [], () => tasks.map(both, it => send(it, "PAY 0")))
+    expect replies.count(reply => reply.starts_with("OK ready")) == 1
+    expect replies.has("ERR paying {refusal}")
+    expect_balance(70)
+  })
+}
+
+test "when a return races a payment for the same points, only the return can leave her owing" {
+  with_points(() => {
+    _ = send_all("east", "OPEN 1, MEMBER hana, SCAN pudding, TOTAL, REDEEM all")
+    _ = send_all("west", "RETURN 2 east/100, SCAN pudding, TOTAL")
+
+    requests = if each(false, true) {
+      [("east", "PAY 0"), ("west", "REFUND")]
+    } else {
+      [("west", "REFUND"), ("east", "PAY 0")]
+    }
+
+    replies = simulate(only: [], () => tasks.map(requests, it => send(it.0, it.1)))
+    expect replies.has("OK ready refund=220 points=-3")
+    was_paid = replies.has("OK ready receipt=east/1 change=0 redeemed=220")
+    expect was_paid or replies.has("ERR paying not_enough_points")
+    expect_balance(if was_paid { -3 } else { 217 })
+  })
+}
+
+test "whatever fails, a sale is saved with its redeemed and earned points or not at all" {
+  with_points(() => {
+    _ = send_all("east", "OPEN 1, {pudding_with_coupon}, REDEEM 50")
+    reply = simulate(() => send("east", "PAY 120"))
+
+    wait(5s)  // Otherwise a slow save could finish between two of the questions below.
+    for client in clients { reconnect(client) }
+
+    was_saved = last_line(send("west", "RECEIPT east/1"))
+      == "OK ready total=170 refunded=0 points=1 redeemed=50 restored=0"
+    expect was_saved or not reply.starts_with("OK")
+    expect is_coupon_spent() == was_saved
+    expect_balance(if was_saved { 171 } else { 220 })
+  })
+}
+
+// README.md's advice on repeating a payment rests on this.
+test "a payment's first try can be why its repeat is short of points, and OPEN then says so" {
+  with_points(() => {
+    _ = send_all("east", "OPEN 1, {tuna_for_points}")
+    hang_up_while_saving("east", "PAY 0")
+    _ = send_all("east", "OPEN 1, MEMBER hana, SCAN tuna, TOTAL")
+
+    wait(5s)
+    expect send("east", "REDEEM 150") == "ERR paying not_enough_points"
+    expect send("east", "REDEEM all") == "OK paying redeemed=70 due=80 points=0"
+    expect send("east", "PAY 0") == "ERR paying not_enough"
+    expect send_all("east", "CANCEL, OPEN 1") == "ERR ready duplicate"
+    expect last_line(send("east", "RECEIPT east/1")).ends_with("redeemed=150 restored=0")
+    expect_balance(70)
+  })
+}
+
 // ## A new catalog
 
 fn restart_with_catalog(contents: [u8]) {

@@ -43,6 +43,7 @@ def write_catalog():
         {"sku": sku, "name": "Product", "price": MAX_PRICE - n, "tags": ["any", f"kind-{n % 200}"]}
         for n, sku in enumerate(SKUS)
     ]
+    products.append({"sku": "snack", "name": "Snack", "price": 30_000})
 
     def offer(name, audience, tag, count, off):
         slots = [{"tag": tag, "count": count}]
@@ -162,6 +163,44 @@ def check_spare_coupons(office):
         register.ok("CANCEL")
 
 
+def check_largest_redemption(office):
+    """Ken earns his points on the largest basket, spends them on another, and returns both."""
+    register = Client(REGISTERS[0])
+    office.ok("ENROLL ken")
+    scans = [f"SCAN {sku}" for sku in SKUS[:MAX_ITEMS]]
+    total = sell_largest_basket(register, "earning", ["MEMBER ken"])
+    points = total // 100
+    due = total - points
+
+    chosen = register.ok("OPEN spending", "MEMBER ken", *scans, "TOTAL", "REDEEM all")
+    assert chosen == {"redeemed": str(points), "due": str(due), "points": str(due // 100)}
+    register.ok(f"PAY {due}")
+
+    register.ok(f"RETURN earning {REGISTERS[0]}/earning", *scans, "TOTAL", "REFUND")
+    assert office.ok("POINTS ken")["balance"] == str(due // 100 - points)
+
+    for visit, some in enumerate([scans[:1], scans[1:500], scans[500:]]):
+        register.ok(f"RETURN spending-{visit} {REGISTERS[0]}/spending", *some)
+        register.total("a return from a sale with points")
+        register.ok("REFUND")
+    receipt = office.ok(f"RECEIPT {REGISTERS[0]}/spending")
+    assert (receipt["refunded"], receipt["restored"]) == (str(due), str(points))
+    assert office.ok("POINTS ken")["balance"] == "0"
+
+
+def race_for_points(office):
+    """Mei has 100,000 points, and each register wants 30,000 of them for a sale that earns none."""
+    registers = [Client(name) for name in REGISTERS]
+    office.ok("ENROLL mei")
+    registers[0].ok("OPEN mei", "MEMBER mei", f"SCAN {SKUS[0]}", "TOTAL", f"PAY {MAX_PRICE}")
+    for register in registers:
+        register.ok("OPEN points", "MEMBER mei", "SCAN snack", "TOTAL", "REDEEM all")
+    with ThreadPoolExecutor(len(registers)) as pool:
+        replies = list(pool.map(lambda register: register.send("PAY 0")[-1], registers))
+    assert sum(reply.startswith("OK") for reply in replies) == 3
+    assert replies.count("ERR paying not_enough_points") == len(registers) - 3
+
+
 def race_for_a_coupon():
     registers = [Client(name) for name in REGISTERS]
     for register in registers:
@@ -180,12 +219,15 @@ def main():
         office.ok("ENROLL hana", *(f"ISSUE {code} hana coupon" for code in CODES))
         check_largest_baskets(office)
         check_spare_coupons(office)
+        check_largest_redemption(office)
+        race_for_points(office)
         race_for_a_coupon()
 
         server.kill()
         server.wait()
         server = start_server()
         assert Client("office").ok("POINTS hana")["balance"] == str((MAX_PRICE - COUPON_OFF) // 100)
+        assert Client("office").ok("POINTS mei")["balance"] == "10000"
 
         server.terminate()
         assert server.wait(20) == 0, "the server didn't stop cleanly"
