@@ -1,5 +1,6 @@
 #!/usr/bin/env python3
 """Runs the built server with the largest basket, with many registers at once, and through a kill.
+It also opens a data folder that an older build wrote.
 
 The test runner sets PROGRAM and PORT, and starts this in an empty folder.
 """
@@ -7,9 +8,11 @@ import json
 import os
 import socket
 import subprocess
+import tarfile
 import time
 from concurrent.futures import ThreadPoolExecutor
 
+HERE = os.path.dirname(os.path.abspath(__file__))
 PORT = int(os.environ["PORT"])
 MAX_ITEMS = 1000
 MAX_PRICE = 10_000_000
@@ -61,13 +64,13 @@ def token(name):
     return f"secret-token-of-{name}"
 
 
-def start_server():
+def start_server(catalog="catalog.json", data="data"):
     tokens = {
         "REGISTER_TOKENS": ",".join(f"{name}:{token(name)}" for name in REGISTERS),
         "OFFICE_TOKENS": f"office:{token('office')}",
     }
     server = subprocess.Popen(
-        [os.environ["PROGRAM"], "--listen", f"127.0.0.1:{PORT}", "--catalog", "catalog.json"],
+        [os.environ["PROGRAM"], "--listen", f"127.0.0.1:{PORT}", "--catalog", catalog, "--data", data],
         env={**os.environ, **tokens},
         stdout=subprocess.PIPE,
     )
@@ -211,7 +214,35 @@ def race_for_a_coupon():
     assert replies.count("ERR paying coupon_spent") == len(registers) - 1
 
 
+def check_older_data():
+    """The last build without REDEEM saved this folder, which is here without its two `room` files.
+
+    Hana has the coupon c1. She bought 100 puddings as east/100, and returned one as east/101.
+    """
+    with tarfile.open(f"{HERE}/fixtures/before-redeem.tar.gz") as archive:
+        archive.extractall("older")
+    server = start_server(f"{HERE}/../catalog.json", "older/data")
+    try:
+        register = Client(REGISTERS[0])
+        assert register.send("RECEIPT east/100") == [
+            *["LINE pudding price=220 discount=0 net=220"] * 100,
+            "REFUND east/101 items=pudding refund=220 points=-3",
+            "OK ready total=22000 refunded=220 points=217",
+        ]
+
+        register.ok("OPEN 1", "MEMBER hana", "SCAN pudding", "TOTAL")
+        assert register.send("REDEEM all") == ["OK paying redeemed=217 due=3 points=0"]
+        register.ok("PAY 3", "RETURN 2 east/100", "SCAN pudding", "TOTAL")
+        assert register.send("REFUND") == ["OK ready refund=220 points=-2"]
+        assert register.ok("OPEN 3", "MEMBER hana") == {"balance": "-2"}
+        assert register.ok("COUPON c1") == {"offer": "dessert-coupon"}
+    finally:
+        server.kill()
+        server.wait()
+
+
 def main():
+    check_older_data()
     write_catalog()
     server = start_server()
     try:
