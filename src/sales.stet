@@ -85,6 +85,15 @@ pub type Redemption = all | exactly(Size)
 pub fn Sale.redeem(edit self, wanted: Redemption, balance: Int) {
   proved require @member is not none
   require @refunds.is_empty()
+  claim @differs_only_in_redeemed(old self)
+  claim match wanted {
+    :all => succeeds and @redeemed == max(min(@bill.total, balance), 0)
+    :exactly(points) if points > @bill.total => fails Refusal.over_total
+    :exactly(points) if points > max(balance, 0) => fails Refusal.not_enough_points
+    :exactly(points) => succeeds and @redeemed == points
+  }
+
+  claim if fails { self == old self }
 
   points = match wanted {
     :all => max(min(@bill.total, balance), 0)
@@ -128,7 +137,12 @@ pub fn Sale.points_spent(self) -> Size {
 }
 
 // What's still paid toward the kept items, in money and points together.
-fn Sale.paid(self) -> Yen { @out_of_pocket() + @points_spent() }
+fn Sale.paid(self) -> Yen {
+  claim result
+    == @bill.total - @refunds.sum(refund => refund.yen) - @refunds.sum(refund => refund.restored)
+
+  @out_of_pocket() + @points_spent()
+}
 
 fn Sale.points_for(self, yen: Yen) -> Size {
   if @member is none { 0 } else { yen / @yen_per_point }

@@ -134,10 +134,11 @@ fn points_match(before: State, after: State) -> Bool {
 // and not had back.
 spec fn State.balances_are_right(self) -> Bool {
   every card: Card {
-    (@members.row(card)?.points else 0)
-      == @sales.sum(sale => sale.points_of(card) - sale.points_spent_by(card))
+    @balance(card) == @sales.sum(sale => sale.points_of(card) - sale.points_spent_by(card))
   }
 }
+
+spec fn State.balance(self, card: Card) -> Int { @members.row(card)?.points else 0 }
 
 // A coupon is marked as spent on a sale just while that sale holds it, and the sale is its owner's.
 spec fn State.coupons_are_right(self) -> Bool {
@@ -290,6 +291,12 @@ pub fn State.record_sale(edit self, id: TransactionId, sale: Sale) {
       }
       and (old self).can_redeem(sale))
 
+  // A repeated sale is called a duplicate, whatever has become of its coupons and points.
+  claim if (old @sales).row(id) is not none { fails Refusal.duplicate }
+
+  // **A payment never leaves anyone owing points,** or owing more than they did.
+  claim every card: Card { @balance(card) >= min((old self).balance(card), 0) }
+
   @check_new_sale(id)
   coupons = sale.coupons()
   @check_spendable(coupons, sale.member)
@@ -315,6 +322,11 @@ pub fn State.record_return(edit self, request: Return) -> Refund {
   } else {
     identical(self, old self)
   }
+
+  // Only the sale can get it refused, and never the member's balance.
+  claim succeeds
+    == ((old @sales).row(request.receipt) == request.sale
+      and not request.sale.refunds.any(refund => refund.id == request.id))
 
   var sale = @sale(request.receipt)
   refund = request.apply(edit sale)
