@@ -65,6 +65,22 @@ lunch set, so she gets 60 yen and not 140.
     > REFUND
     OK ready refund=60 points=0
 
+Next time, she pays for part of a rice ball with her 5 points.
+
+    > OPEN 1003
+    OK scanning
+    > SCAN tuna
+    OK scanning price=150 name=ツナマヨおにぎり
+    > MEMBER hana
+    OK scanning balance=5
+    > TOTAL
+    LINE tuna price=150 discount=0 net=150
+    OK paying total=150 points=1
+    > REDEEM all
+    OK paying redeemed=5 due=145 points=1
+    > PAY 200
+    OK ready receipt=shibuya-1/1003 change=55 redeemed=5
+
 ## The protocol
 A request is one line of words. A reply may begin with `BUNDLE`, `LINE` and `REFUND` rows, and ends
 with one of these lines:
@@ -85,7 +101,8 @@ with one of these lines:
 | scanning | `SCAN sku`, `VOID sku` | Adds or takes out one item | |
 | scanning | `MEMBER card`, then `COUPON code` | Shows the card, and any coupons | |
 | scanning | `TOTAL` | Prices the basket, and freezes it | paying |
-| paying | `PAY yen` | Saves the sale, spends its coupons and adds its points | ready |
+| paying | `REDEEM n`, `REDEEM all` | Chooses how many points to pay with | |
+| paying | `PAY yen` | Saves the sale, spends its coupons and redeemed points, and adds those earned | ready |
 | ready | `RETURN number register/number` | Begins a return against a receipt | returning |
 | returning | `SCAN sku`, `VOID sku` | Adds or takes out one returned item | |
 | returning | `TOTAL` | Reprices what's kept, and quotes the refund | refunding |
@@ -96,10 +113,17 @@ The register takes and pays out the money itself, and numbers its own sales and 
 `REFUND` gets `BYE` or no reply, connect again and repeat the dialogue with the same number.
 `duplicate` means that the first try was saved, and `RECEIPT` shows it. If another register gets in
 first, `PAY` is refused with `coupon_spent` or `REFUND` with `stale`. Then cancel, and start again.
+If `PAY` is refused with `not_enough_points`, send another `REDEEM`, and pay.
 
 A first try may still be on its way to disk when the second begins. So `unknown_receipt`, or an
 accepted `OPEN` or `RETURN`, doesn't show that it was lost, and it may be why `COUPON` gets
 `coupon_spent`. Keep the same number until `PAY` or `REFUND` is accepted, or it's called a duplicate.
+
+To repeat a payment with points, send `REDEEM n` with the `redeemed=` of the first try, and the same
+`PAY`. Don't send `REDEEM all`, since the first try may have taken the points by now, and `all` would
+then ask for more money. For the same reason, if that `REDEEM` gets `not_enough_points`, take no more
+money yet. Send `CANCEL`, and `OPEN` the same number. `duplicate` means that the first try was saved.
+Otherwise the points went elsewhere, so go on with that number and choose again.
 
 Names, codes and numbers have 1 to 64 letters, digits, `-` or `_`. A basket holds up to 1,000 items
 and 1,000 coupons, and a price is at most 10,000,000 yen.
@@ -128,9 +152,26 @@ No other order or mix is tried, so showing just some of the coupons can be cheap
 - What's kept gets the lowest of the four bills too, with the coupons that the sale still holds.
   That needn't be the bill that won at the sale.
 - A coupon is given back once that bill doesn't use it, unless the bill is more than was paid.
-- A member has a point for each whole `yen_per_point` of a sale that hasn't been refunded.
+- A sale earns a member a point for each whole `yen_per_point` of money that hasn't been refunded.
 
-NOTES.md has the open questions, and the owner's decisions.
+## Paying with points
+A point is worth one yen. Points are a way to pay, so the bill and its coupons stay as they were.
+
+- `REDEEM all` is the lesser of the total and the balance, and never below 0. A later `REDEEM`
+  replaces an earlier one, and `REDEEM 0` undoes it. Nothing is reserved until `PAY`.
+- `REDEEM`'s refusals, first to last, are `bad_arguments`, `needs_member`, `over_total` and
+  `not_enough_points`. `PAY` checks the balance again, after its other refusals.
+- A return counts points as payment, and gives them back first. `restored=` is those points,
+  `refund=` is just the money, and `points=` is the earned points that the member loses.
+- `RECEIPT` ends with `redeemed=` and all that's been `restored=`, and `refunded=` is just the money.
+  A sale that redeems no points has neither field, on its payment, returns or receipt.
+- Returning goods whose points have been spent can leave a balance below zero, as in `balance=-5`.
+  The refund is the same, and what the member earns later pays it off.
+
+Data from before `REDEEM` opens as it is. But once points have been redeemed, an older build can't
+open the folder.
+
+NOTES.md has the rules that must always hold, and the owner's decisions.
 
 ## What's proved
 **Which bill wins**
@@ -150,12 +191,16 @@ NOTES.md has the open questions, and the owner's decisions.
   most. The same goes for repricing what's kept.
 - A guest gets only the offers for everyone. A member's four bills are each made from just the offers
   that are listed above, so she gets a coupon's offer only by showing its coupon.
-- A member's sale earns a point for each whole `yen_per_point` of its total, at the catalog's rate.
+- A member's sale earns a point for each whole `yen_per_point` that's paid in money, at the
+  catalog's rate.
 - `VOID` takes out one of the named product, from a basket or a return, and changes nothing else.
 
 **Refunds**
-- A refund is what has been paid, less the price of what's kept, and never below 0.
-- A sale's refunds never add up to more than was paid, and add up to all of it once nothing is kept.
+- A return gives back what has been paid in money and points, less the price of what's kept, and
+  never below 0. No money goes back until all of the redeemed points have.
+- A sale's returns never give back more money than was paid, or more points than were redeemed. They
+  give back all of both once nothing is kept.
+- A member's balance never changes a refund, or gets one refused.
 - No item can come back more often than it was bought. After a return, the customer has paid no more
   than the shelf prices of what they keep.
 - A sale spends just the coupons that gave a discount. A return gives one back just when no kept
@@ -163,11 +208,14 @@ NOTES.md has the open questions, and the owner's decisions.
 
 **The dialogue**
 - A register saves nothing except by `PAY` on a total or `REFUND` on a quote, so an abandoned basket
-  uses up no coupon. After a total, nothing changes the basket until it's paid or canceled.
-- `PAY` saves the sale that `TOTAL` showed, only for enough money, and gives the right change.
-  `REFUND` gives the yen, points and coupons that `TOTAL` quoted. Neither is confirmed until the
-  store has taken it.
-- A refused request leaves the stage, and any basket or return, as it was.
+  uses up no coupon or point. After a total, nothing changes the basket until it's paid or canceled.
+- `REDEEM` changes only how much of the total is paid in points. For the balance that it's given, it
+  chooses or refuses as described above. That this is the member's own balance, and that a guest
+  gets `needs_member`, are only tested.
+- `PAY` saves the sale that `TOTAL` showed, with the points that `REDEEM` last showed. It does so
+  only for enough money to cover the rest, and gives the right change. `REFUND` gives the yen, points
+  and coupons that `TOTAL` quoted. Neither is confirmed until the store has taken it.
+- A refused request leaves the stage, and any basket, choice of points or return, as it was.
 - A connection that's signed in as a register stays that register, and never enrolls a member or
   issues a coupon.
 - Looking up a coupon for a member gives the same answer whatever coupons other members have. This
@@ -176,9 +224,13 @@ NOTES.md has the open questions, and the owner's decisions.
 **Saved data,** for every change that the server can make
 - A coupon is spent on one sale at a time, and that sale is its owner's. Its owner and offer never
   change.
-- Each member's balance is what their own sales still earn, after refunds.
-- A sale is never removed, and its bill, member, points rate and earlier refunds never change. Its
-  kept items and spent coupons only shrink, and no return's number is recorded on it twice.
+- Each member's balance is what their own sales still earn, less the points that they've redeemed
+  and not had back.
+- A sale redeems only points that its member had before it. No payment takes a balance below zero,
+  or further below.
+- A sale is never removed, and its bill, member, redeemed points, points rate and earlier refunds
+  never change. Its kept items and spent coupons only shrink, and no return's number is recorded on
+  it twice.
 
 ### Where the proofs stop
 - They're about parsed commands, and about the bills and refunds that replies are made from. Reading
@@ -186,8 +238,8 @@ NOTES.md has the open questions, and the owner's decisions.
 - That a command reaches the right function with the right name is only tested for `SCAN`, `VOID`,
   `MEMBER`, `COUPON`, `OPEN`, `RETURN`, the office's commands and the queries.
 - A server that refused every request would keep many of these rules. It's proved just when a total,
-  a quote, a coupon's lookup and the recording of a sale are refused. That whole dialogues go
-  through is only tested.
+  a quote, a coupon's lookup, a choice of points and the recording of a sale or a return are refused.
+  That whole dialogues go through is only tested.
 - The order of offers needs no product to fit two slots of one offer. That's proved of every catalog
   that's accepted and every basket that's totaled, and a return keeps it true. Nothing checks it
   again when a sale is read from disk.
@@ -200,14 +252,15 @@ NOTES.md has the open questions, and the owner's decisions.
 ### Checked at run time
 The store also checks each change against the rules on saved data, for the rows that it edits, and
 saves nothing if one is broken. It's proved that these checks refuse none of the server's changes,
-except for the one on points, where that's only tested, on generated series of sales and returns.
-That no line, and no balance, is below zero is checked as each is made.
+except for the one that balances move with their sales, where that's only tested, on generated series
+of sales and returns. That no line is below zero is checked as each is made, and each `REDEEM` checks
+that its sale has no returns yet.
 
 ### Only tested
 - Every row of a bill, each refund and each coupon's code are compared with a plain model, over
   generated catalogs. That covers the order of a bundle's lines, and which of them gets an odd yen.
 - Sales from before there were four bills are tested by building one as the older program did, and
-  not from a data folder that it wrote. The saved types are the same.
+  not from a data folder that it wrote. test/run.py opens a real folder from before `REDEEM`.
 - Simulations cover races between registers, and that confirmed payments and refunds survive crashes
   and disk faults.
 - test/run.py runs the built server with the largest baskets, 50 registers at once and a kill. It
