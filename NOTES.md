@@ -1,7 +1,9 @@
 # Notes
 
 ## Open questions
-None.
+- Should a faulty item ever get more than is still paid on its sale? The ticket gives it its line's
+  net, but an earlier return may have refunded part of that. After the ticket's case 5, the daifuku's
+  line shows 160 and only 110 is still paid. Rule 5 outranks the ticket, so she gets 110.
 
 ## Rules that must always hold
 1. No item of mine counts toward two bundles, and none is left off or charged twice.
@@ -23,6 +25,7 @@ None.
     them all.
 13. No payment takes points that I don't have, however many registers try at once, and an abandoned
     basket takes none. Only a return can take my balance below zero.
+14. Marking a return as faulty never gets me less from it than leaving it unmarked.
 
 ## Other rules
 - A sale that was saved before members got the lowest of four bills keeps its bill and refunds. Its
@@ -33,22 +36,29 @@ None.
 - Coupons have no dates. One stops working when its offer leaves the catalog, though it still
   counts in the returns of a sale that spent it.
 - A return has no deadline, and needs only the receipt and not the member's card.
-- A return's number only has to be new for its receipt. Sales and returns are numbered apart.
+- A return's number only has to be new for its receipt. Sales and returns are numbered apart, but
+  faulty and ordinary returns share their numbers.
+- The register's word that an item is faulty is enough. To change the mark, cancel and begin again.
 - A canceled or abandoned sale or return leaves its number free.
 - `REDEEM all` chooses a number of points when it's sent. `PAY` takes that number, even if the
   balance has grown since.
 
 ### The owner's decisions
-- If the kept items cost more than was paid, the refund is 0, and nothing is charged. A refund is
-  never taken back either, so a series of returns can give more than one return of the same items,
-  though never more than was paid.
+- If the kept items cost more than was paid, an ordinary return's refund is 0, and nothing is
+  charged. A refund is never taken back either, so a series of returns can give more than one return
+  of the same items, though never more than was paid.
+- A faulty return is worth the nets of its items' lines on the receipt, or what an ordinary return of
+  them is worth if that's more. A later ordinary return is worked out from what's still paid.
+- Each item that comes back, faulty or not, uses up its product's line with the highest net that's
+  left. Returns that were saved before they could be faulty count as ordinary.
 - A refund may be more than the returned item's price, as when the rest then make a better bundle.
 - Any register may see a receipt's coupon codes.
 - Two tokens may share a register's name, so that a token can be replaced. They share its numbers.
 - Coupons don't stack with bundles. A coupon unlocks one bundle, which has its own place in the
   stated order, and its items count toward no other.
 - A return gives a coupon back once the bill for what's kept doesn't use it, and what the customer
-  has paid covers that bill. Until then it stays spent, and may move to another kept item.
+  has paid covers that bill. Until then it stays spent, and may move to another kept item. A faulty
+  return gives back the same coupons as an ordinary one, even if its refund leaves that bill short.
 - A point is worth one yen toward a sale. Points are a way to pay, and no discount, so they change
   no bill, line or coupon. Only money earns points, and those that a sale earns can't pay for it.
 - A return counts points as payment, for its value and for the coupons that it gives back. The value
