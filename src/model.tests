@@ -4,7 +4,7 @@ import ./catalog { Catalog, CatalogFile, Coupon, Product }
 import ./names { Card, Code, Number, OfferId, Register, Sku, Tag, TransactionId }
 import ./offers { Audience, Offer, Slot }
 import ./reply
-import ./sales { older_sale, Sale }
+import ./sales { older_sale, Reason, Sale }
 
 // There are six products, two of each kind. The even ones are also tagged "new", across the kinds.
 type ProductIndex = Int where 0 <= it < 6
@@ -49,7 +49,15 @@ fn World.shown(self, index: Int) -> List<Text> {
 // ## The model
 
 // `rows` is the bill as a register is sent it.
-data Priced { total: Int = 0, rows: List<Text> = [], bundles: Int = 0, coupons: List<Text> = [] }
+data Priced {
+  total: Int = 0,
+  rows: List<Text> = [],
+  lines: List<PlainLine> = [],
+  bundles: Int = 0,
+  coupons: List<Text> = [],
+}
+
+data PlainLine { product: Int, net: Int }
 
 // `units` has a count for each product, and `coupons` has the codes that may be used.
 fn plain_lowest(world: World, units: [Int], coupons: [Text]) -> Priced {
@@ -132,9 +140,16 @@ fn Priced.add_bundle(
 fn Priced.add_line(edit self, world: World, product: Int, discount: Int, ending: Str) {
   price = world.price(product)
   @total += price - discount
+  @lines.push(PlainLine { product, net: price - discount })
   @rows.push(
     "LINE product-{product} price={price} discount={discount} net={price - discount}{ending}"
   )
+}
+
+// Crosses out the product's highest line, and returns its net.
+fn use_up(edit lines: List<PlainLine>, product: Int) -> Int {
+  at = lines.find_max_by(line => if line.product == product { line.net } else { -1 })
+  lines.remove(at else panic("each unit has a line")).net
 }
 
 // ## The real thing
@@ -181,7 +196,9 @@ test "a sale and its returns agree with the model" (
   world: World,
   units: List<(ProductIndex, Visit)>,
   balance: Balance,
+  drawn_reasons: [Reason; 4],
 ) {
+  reasons = each([Reason.ordinary; 4], drawn_reasons)
   is_older = world.is_member and each(false, true)  // It was saved when there was only one bill.
   var sale = real_sale(world, units.map(unit => unit.0), is_older)
   var kept = List.filled_by(6, product => units.count(unit => unit.0 == product))
@@ -200,7 +217,7 @@ test "a sale and its returns agree with the model" (
 
   // `paid` counts both money and points. The points go back first, so the money is all of the rest.
   due = sold.total - redeemed
-  var paid = sold.total, coupons = copy sold.coupons
+  var paid = sold.total, coupons = copy sold.coupons, lines = copy sold.lines
   expect sale.due() == due
   expect sale.bill.total == paid
   expect reply.total(sale).rows == sold.rows
@@ -208,7 +225,11 @@ test "a sale and its returns agree with the model" (
 
   for visit in 0..4 {
     returned = units.filter(unit => unit.1 == visit).map(unit => unit.0)
-    for product in returned { kept[product] -= 1 }
+    var nets = 0
+    for product in returned {
+      kept[product] -= 1
+      nets += use_up(edit lines, product)
+    }
 
     repriced = plain_lowest(world, kept, coupons)
     paid_before = paid
@@ -218,8 +239,11 @@ test "a sale and its returns agree with the model" (
       coupons = repriced.coupons
     }
 
+    // NOTES.md's rule 5 is why this stops at 0.
+    if reasons[visit] is :faulty { paid = min(paid, max(paid_before - nets, 0)) }
+
     id = TransactionId { register: Register("east"), number: Number("{visit}") }
-    outcome = sale.take_back(id, returned.map(product => sku_of(product)))
+    outcome = sale.take_back(id, returned.map(product => sku_of(product)), reasons[visit])
     expect outcome.kept.total == repriced.total
     (money_before, money) = (min(paid_before, due), min(paid, due))
     expect outcome.refund.yen == money_before - money

@@ -3,7 +3,7 @@ part pricing_terms, proofs/pricing
 
 import server/store
 import ./lines { is_fair_share, Line, spread }
-import ./names { Code, OfferId, Tag }
+import ./names { Code, OfferId, Sku, Tag }
 import ./offers { Item, Offer, shelf_total, Slot, Yen }
 
 // An offer that this customer may have. A coupon's deal makes one bundle, and any other repeats.
@@ -26,6 +26,23 @@ pub type Bill {
 pub Bill is store.Row
 
 pub fn Bill.coupons(self) -> List<Code> { @bundles.filter_map(bundle => bundle.coupon) }
+
+// The net of each of this product's lines, highest first.
+pub fn Bill.nets(self, sku: Sku) -> List<Yen> {
+  var nets = List<Yen>()
+  for bundle in @bundles {
+    for line in bundle.lines {
+      if line.item.sku == sku { nets.push(line.net()) }
+    }
+  }
+
+  for item in @singles {
+    if item.sku == sku { nets.push(item.price) }
+  }
+
+  nets.sort_by(net => -net)
+  nets
+}
 
 // Applies the deals in order, each to the items that the ones before it have left.
 pub fn price(items: [Item], deals: [Deal]) -> Bill {

@@ -6,6 +6,9 @@ import ./offers { Count, Item, Yen }
 import ./pricing { Bill, Deal }
 import ./refusal { Refusal }
 
+// Why a return's items came back.
+pub type Reason = ordinary | faulty
+
 pub data Refund {
   id: TransactionId,
   returned: List<Sku>,
@@ -13,6 +16,7 @@ pub data Refund {
   points: Size,         // How many earned points the member loses.
   restored: Size = 0,   // How many redeemed points the member gets back.
   coupons: List<Code>,  // The coupons that the member gets back.
+  reason: Reason = :ordinary,
 }
 
 // A sale has its own copy of its prices, offers and points rate, so that a later catalog can't
@@ -223,8 +227,14 @@ fn is_part_of(part: [Item], whole: [Item]) -> Bool {
 pub data Repricing { kept: Bill, refund: Refund }
 
 // Takes back one item for each product code, and refunds whatever the customer has paid beyond the
-// price of the rest. That goes back as points first, and then as money.
-pub fn Sale.take_back(edit self, id: TransactionId, returned: [Sku]) -> Repricing {
+// price of the rest. Faulty items get what the receipt shows for them, if that's more. The refund
+// goes back as points first, and then as money.
+pub fn Sale.take_back(
+  edit self,
+  id: TransactionId,
+  returned: [Sku],
+  reason: Reason = :ordinary,
+) -> Repricing {
   claim if fails { identical(self, old self) }
   claim if succeeds {
     @bill == old @bill
@@ -233,10 +243,19 @@ pub fn Sale.take_back(edit self, id: TransactionId, returned: [Sku]) -> Repricin
       and @yen_per_point == old @yen_per_point
       and result.refund.id == id
       and result.refund.returned == returned
+      and result.refund.reason == reason
       and @refunds == old @refunds + [result.refund]
       and result.kept == lowest.bill(@kept, old @deals)
-      and result.refund.yen + result.refund.restored == max(old @paid() - result.kept.total, 0)
       and (result.refund.yen == 0 or result.refund.restored == old @points_spent())
+  }
+
+  // **What a return is worth,** in money and points together.
+  claim if succeeds {
+    ordinary = max(old @paid() - result.kept.total, 0)
+    result.refund.yen + result.refund.restored == match reason {
+      :ordinary => ordinary
+      :faulty => min(max((old self).receipt_value(returned), ordinary), old @paid())
+    }
   }
 
   // What's kept is repriced in the stated order too, through the deals that its bill is made from.
@@ -308,8 +327,12 @@ pub fn Sale.take_back(edit self, id: TransactionId, returned: [Sku]) -> Repricin
   // Breaking up a bundle can make fewer items cost more. The customer isn't charged for that, but
   // then hasn't paid the price without the coupons either, so doesn't get those back.
   is_covered = bill.total <= paid
-  value = if is_covered { paid - bill.total } else { 0 }
+  var value = if is_covered { paid - bill.total } else { 0 }
   deals = if is_covered { without_unused_coupons(@deals, bill) } else { @deals }
+
+  // An earlier return may have been worth more than its own lines, and so have refunded part of
+  // these. That part isn't refunded twice.
+  if reason is :faulty { value = max(value, min(@receipt_value(returned), paid)) }
 
   // Showing this here, before the sale changes, keeps the proof quick.
   prove deals == @deals.filter(
@@ -326,6 +349,7 @@ pub fn Sale.take_back(edit self, id: TransactionId, returned: [Sku]) -> Repricin
     points: @points() - @points_for(@out_of_pocket() - yen),
     restored,
     coupons: @coupons().filter(code => not still_spent.has(code)),
+    reason,
   }
 
   @kept = kept
@@ -335,6 +359,18 @@ pub fn Sale.take_back(edit self, id: TransactionId, returned: [Sku]) -> Repricin
     and @refunds[old @refunds.size..] == [refund]
   prove @deals == (old @deals).filter(deal => deal.coupon is not some(code) or @holds(code))
   Repricing { kept: bill, refund }
+}
+
+// The nets of these items' lines, added up. Each item that comes back, for whatever reason, uses up
+// its product's highest line that's left.
+fn Sale.receipt_value(self, returned: [Sku]) -> Yen {
+  var back = @refunds.flat_map(refund => refund.returned), value = 0
+  for sku in returned {
+    value += @bill.nets(sku)[back.count(it => it == sku)]
+    back.push(sku)
+  }
+
+  value
 }
 
 fn without_items(items: [Item], skus: [Sku]) -> List<Item> {

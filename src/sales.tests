@@ -7,9 +7,9 @@ fn sell(skus: Str, coupons: Str = "") -> Sale {
   Sale(items, sample_catalog().deals(items, true, dessert_coupons(coupons)), Card("hana"), 100)
 }
 
-fn give_back(edit sale: Sale, skus: Str) -> Refund {
+fn give_back(edit sale: Sale, skus: Str, reason: Reason = :ordinary) -> Refund {
   id = TransactionId { register: Register("east"), number: Number("r{sale.refunds.size}") }
-  sale.take_back(id, skus.words().map(sku => Sku(sku))).refund
+  sale.take_back(id, skus.words().map(sku => Sku(sku)), reason).refund
 }
 
 test "breaking up a bundle takes its saving out of the refund" {
@@ -117,6 +117,55 @@ test "points count as payment for the kept items, so a coupon comes back though 
   sale.redeem(:all, 1_000)
   refund = give_back(edit sale, "pudding")
   expect refund.yen == 0 and refund.restored == 170 and refund.coupons == [Code("a")]
+}
+
+test "a faulty item gets its product's highest line that's left" {
+  var sale = sell("salmon salmon salmon salmon")  // The lines are 117, 117, 116 and 180.
+  expect give_back(edit sale, "salmon", each(Reason.all)).yen == 180
+  expect give_back(edit sale, "salmon", :faulty).yen == 117
+  expect give_back(edit sale, "salmon", :faulty).yen == 117
+  expect give_back(edit sale, "salmon", :faulty).yen == 116
+}
+
+test "an ordinary return uses up a line even if it's worth nothing" {
+  var sale = sell("salmon ".repeat(6))  // Four lines are 117, and two are 116.
+  expect give_back(edit sale, "salmon").yen == 0
+  expect give_back(edit sale, "salmon salmon", :faulty).yen == 350  // As an ordinary one would be.
+  expect give_back(edit sale, "salmon", :faulty).yen == 117
+  expect give_back(edit sale, "salmon", :faulty).yen == 116
+}
+
+test "a faulty item never gets more than is still paid, in money or in points" {
+  (others, left) = each(("", 110), ("bag", 113))
+  redeemed = each(0, 300)
+  var sale = sell("pudding daifuku {others}", coupons: "a")
+  sale.redeem(:exactly(redeemed), redeemed)
+  first = give_back(edit sale, "pudding", each(Reason.all))
+  expect first.yen + first.restored == 220
+
+  second = give_back(edit sale, "daifuku", :faulty)  // Its line shows 160.
+  expect second.yen + second.restored == left
+  expect sale.refunded() == sale.due() and sale.restored() == redeemed
+}
+
+test "a faulty return gives a coupon back if the kept items were paid for before it" {
+  var sale = sell("salmon salmon salmon pudding", coupons: "a")
+  expect give_back(edit sale, "salmon pudding", :faulty) is Refund { yen: 287, coupons: [_], .. }
+  expect sale.paid() == 233  // The two salmon cost 360.
+}
+
+test "a faulty return gives no coupon back while the kept items cost more than was paid" {
+  var items = items_of("salmon salmon salmon pudding")
+  items[3].price = 50  // The coupon makes it free.
+  var sale =
+    Sale(items, sample_catalog().deals(items, true, dessert_coupons("a")), Card("hana"), 100)
+  expect give_back(edit sale, "salmon pudding", :faulty) is Refund { yen: 117, coupons: [], .. }
+  expect give_back(edit sale, "salmon", :faulty) is Refund { yen: 117, coupons: [_], .. }
+}
+
+test "a faulty item can't come back unless it was bought" {
+  var sale = sell("tuna plum")
+  expect give_back(edit sale, each("bag", "tuna tuna"), :faulty) fails Refusal.not_returnable
 }
 
 // A sale as it was saved before members got the lowest of four bills: one bill from all the deals.
