@@ -174,9 +174,9 @@ fn run_ready(register: Register, catalog: Catalog, command: Command) -> Step {
       state.look_up(saved => saved.check_new_sale(id))
       Step { next: :scanning(Basket(id)) }
     }
-    :begin_return(number, receipt) => {
+    :begin_return(number, receipt, reason) => {
       sale = state.look_up(saved => saved.sale(receipt))
-      Step { next: :returning(Return(TransactionId { register, number }, receipt, sale)) }
+      Step { next: :returning(Return(TransactionId { register, number }, receipt, sale, reason)) }
     }
     else => run_query(command)
   }

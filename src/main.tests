@@ -1060,6 +1060,145 @@ test "a payment's first try can be why its repeat is short of points, and OPEN t
   })
 }
 
+// ## Faulty items
+
+test "a faulty item gets its line's net, and the receipt says why after a kill" {
+  with_sale(() => {
+    ordinary = send_all("west", "RETURN 2 east/1, SCAN green-tea, TOTAL")
+    expect last_line(ordinary) == "OK refunding kept=500 refund=60 points=0"
+    expect send_all("west", "CANCEL, RETURN 2 east/1 faulty") == "OK returning"
+    expect send("west", "SCAN green-tea") == "OK returning price=140"
+    expect send("west", "TOTAL") == ordinary.replace("refund=60 points=0", "refund=116 points=-1")
+    expect send("west", "REFUND") == "OK ready refund=116 points=-1"
+    expect_balance(4)
+
+    scenarios.kill()
+    start([])
+    reconnect("office")
+    expect send("office", "RECEIPT east/1").lines().last_items(2) == [
+      "REFUND west/2 items=green-tea refund=116 points=-1 reason=faulty",
+      "OK office total=560 refunded=116 points=4",
+    ]
+  })
+}
+
+test "an ordinary return after a faulty one needs a new number, and starts from what's still paid" {
+  with_sale(() => {
+    expect_return("2 east/1 faulty", "green-tea", kept: 500, refund: "refund=116 points=-1")
+    for mark in ["", "faulty"] {
+      expect send("west", "RETURN 2 east/1 {mark}") == "ERR ready duplicate"
+    }
+
+    for mark in ["broken", "ordinary", "FAULTY", "faulty faulty"] {
+      expect send("west", "RETURN 3 east/1 {mark}") == "ERR ready bad_arguments"
+    }
+
+    expect_return("3 east/1", "tuna", kept: 350, refund: "refund=94 points=-1")
+    expect send("west", "RETURN 3 east/1 faulty") == "ERR ready duplicate"
+    expect send("office", "RECEIPT east/1").lines().last_items(2) == [
+      "REFUND west/3 items=tuna refund=94 points=-1",
+      "OK office total=560 refunded=210 points=3",
+    ]
+  })
+}
+
+fn sell_salmon_to_guest(count: Int, total: Int) {
+  expect send_all("east", "OPEN 1, {"SCAN salmon, ".repeat(count)}TOTAL, PAY {total}")
+    == "OK ready receipt=east/1 change=0"
+}
+
+test "faulty items of one product get its lines, from the highest down" {
+  with_server(() => {
+    sell_salmon_to_guest(3, total: 350)
+    expect last_line(send_all("east", "RETURN 2 east/1 faulty, SCAN salmon, SCAN salmon, TOTAL"))
+      == "OK refunding kept=180 refund=234 points=0"
+
+    expect_return("2 east/1 faulty", "salmon", kept: 360, refund: "refund=117 points=0")
+    expect_return("3 east/1 faulty", "salmon", kept: 180, refund: "refund=117 points=0")
+    expect_return("4 east/1 faulty", "salmon", kept: 0, refund: "refund=116 points=0")
+  })
+}
+
+test "an ordinary return uses up the highest line too" {
+  with_server(() => {
+    sell_salmon_to_guest(4, total: 530)
+    expect_return("2 east/1", "salmon", kept: 350, refund: "refund=180 points=0")
+    expect_return("3 east/1 faulty", "salmon", kept: 360, refund: "refund=117 points=0")
+  })
+}
+
+test "a faulty item gets an ordinary refund if that's more, and the next gets only what's left" {
+  with_coupon(() => {
+    expect total_for_hana("pudding daifuku", ["c1"])
+      .contains("pudding price=220 discount=50 net=170")
+    expect send("east", "PAY 330") == "OK ready receipt=east/1 change=0"
+    expect_return("2 east/1 faulty", "pudding", kept: 110, refund: "refund=220 points=-2")
+    expect is_coupon_spent()
+
+    // Its line shows 160, but that would bring the refunds to more than she paid.
+    expect_return("3 east/1 faulty", "daifuku", kept: 0, refund: "refund=110 points=-1 coupons=c1")
+  })
+}
+
+test "a faulty return adds up its lines, and gives back the coupons that an ordinary one would" {
+  with_sale(() => {
+    refund = "refund=286 points=-3 coupons=c1"
+    expect_return("2 east/1 faulty", "green-tea pudding", kept: 330, refund: refund)
+    expect not is_coupon_spent()
+    expect send("office", "RECEIPT east/1")
+      .lines()
+      .has("REFUND west/2 items=green-tea,pudding {refund} reason=faulty")
+  })
+}
+
+test "a faulty return gives back the redeemed points first" {
+  with_points(() => {
+    _ = total_for_hana("salmon tuna green-tea pudding", ["c1"])
+    expect send_all("east", "REDEEM 100, PAY 460").starts_with("OK ready")
+
+    refund = "refund=16 points=0 restored=100"
+    expect_return("2 east/1 faulty", "green-tea", kept: 500, refund: refund)
+    expect_balance(224)
+    expect send("office", "RECEIPT east/1")
+      .lines()
+      .has("REFUND west/2 items=green-tea {refund} reason=faulty")
+  })
+}
+
+test "the mark lasts through a void, and ends with its return" {
+  with_sale(() => {
+    quote = send_all("west", "RETURN 2 east/1 faulty, SCAN tuna, VOID tuna, SCAN green-tea, TOTAL")
+    expect last_line(quote) == "OK refunding kept=500 refund=116 points=-1"
+    expect send("west", "CANCEL") == "OK ready"
+    expect_return("2 east/1", "green-tea", kept: 500, refund: "refund=60 points=0")
+  })
+}
+
+// README.md's advice on the order of returns rests on this.
+test "a customer who brings both kinds can get more if the ordinary return is first" {
+  is_ordinary_first = each(true, false)
+  with_sale(() => {
+    if is_ordinary_first {
+      expect_return("2 east/1", "pudding", kept: 390, refund: "refund=170 points=-2 coupons=c1")
+      expect_return("3 east/1 faulty", "green-tea", kept: 330, refund: "refund=116 points=-1")
+    } else {
+      expect_return("2 east/1 faulty", "green-tea", kept: 500, refund: "refund=116 points=-1")
+      expect_return("3 east/1", "pudding", kept: 330, refund: "refund=114 points=-1 coupons=c1")
+    }
+  })
+}
+
+test "when two registers refund a faulty item at once, its line is paid out once" {
+  with_server(() => {
+    sell_salmon_to_guest(4, total: 530)
+    _ = send_all("east", "RETURN 2 east/1 faulty, SCAN salmon, TOTAL")
+    _ = send_all("west", "RETURN 2 east/1 {each("", "faulty")}, SCAN salmon, TOTAL")
+
+    replies = simulate(only: [], () => tasks.map(["east", "west"], it => send(it, "REFUND")))
+    expect replies.sorted() == ["ERR refunding stale", "OK ready refund=180 points=0"]
+  })
+}
+
 // ## A new catalog
 
 fn restart_with_catalog(contents: [u8]) {

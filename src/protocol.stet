@@ -2,7 +2,7 @@
 import ./names { Card, Code, is_name, Number, OfferId, Register, Sku, TransactionId }
 import ./offers { Yen }
 import ./refusal { Refusal }
-import ./sales { Redemption }
+import ./sales { Reason, Redemption }
 
 pub type Command =
   | enroll(Card)
@@ -15,7 +15,7 @@ pub type Command =
   | total
   | redeem(Redemption)
   | pay(tendered: Yen)
-  | begin_return(Number, receipt: TransactionId)
+  | begin_return(Number, receipt: TransactionId, reason: Reason)
   | refund
   | cancel
   | receipt(TransactionId)
@@ -43,7 +43,10 @@ pub fn parse(line: [u8]) -> Command? {
     ["REDEEM", "all"] => :redeem(:all)
     ["REDEEM", points] => :redeem(:exactly(parse_yen(points)))
     ["PAY", tendered] => :pay(parse_yen(tendered))
-    ["RETURN", number, receipt] => :begin_return(Number(parse_name(number)), parse_id(receipt))
+    ["RETURN", number, receipt] =>
+      :begin_return(Number(parse_name(number)), parse_id(receipt), :ordinary)
+    ["RETURN", number, receipt, "faulty"] =>
+      :begin_return(Number(parse_name(number)), parse_id(receipt), :faulty)
     ["REFUND"] => :refund
     ["CANCEL"] => :cancel
     ["RECEIPT", id] => :receipt(parse_id(id))

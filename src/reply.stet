@@ -48,7 +48,8 @@ pub fn paid(id: TransactionId, sale: Sale, change: Yen) -> Reply {
 pub fn receipt(sale: Sale) -> Reply {
   refund_rows = sale.refunds.map(refund => {
     amounts = refund_fields(sale, refund).join(" ")
-    "REFUND {refund.id.text()} items={commas(refund.returned)} {amounts}"
+    reason = if refund.reason is :faulty { " reason=faulty" } else { "" }
+    "REFUND {refund.id.text()} items={commas(refund.returned)} {amounts}{reason}"
   })
 
   var fields: List<Text> = [

@@ -2,20 +2,21 @@
 import ./names { Code, Sku, TransactionId }
 import ./offers { Item }
 import ./refusal { Refusal }
-import ./sales { Refund, Repricing, Sale }
+import ./sales { Reason, Refund, Repricing, Sale }
 
 pub type Return {
   pub readonly id: TransactionId,
   pub readonly receipt: TransactionId,
   pub readonly sale: Sale,  // As it was when the return began.
+  pub readonly reason: Reason,
   returned: List<Sku> = [],
 }
   // All that has been scanned can come back.
   claim every sku in @returned { @returned.count_of(sku) <= sales.units(@sale.kept, sku) }
 
-pub fn Return.new(id: TransactionId, receipt: TransactionId, sale: Sale) -> Return {
+pub fn Return.new(id: TransactionId, receipt: TransactionId, sale: Sale, reason: Reason) -> Return {
   check_is_new(id, sale)
-  Return { id, receipt, sale }
+  Return { id, receipt, sale, reason }
 }
 
 fn check_is_new(id: TransactionId, sale: Sale) {
@@ -43,7 +44,10 @@ pub fn Return.void(edit self, sku: Sku) {
   // One of the named product is taken out, and nothing else changes.
   claim succeeds == (old @returned).has(sku)
   claim if succeeds { is_permutation(@returned + [sku], old @returned) } else { self == old self }
-  claim @id == old @id and @receipt == old @receipt and @sale == old @sale
+  claim @id == old @id
+    and @receipt == old @receipt
+    and @sale == old @sale
+    and @reason == old @reason
 
   at = @returned.find(sku) else fail Refusal.not_scanned
   _ = @returned.remove(at)
@@ -52,12 +56,14 @@ pub fn Return.void(edit self, sku: Sku) {
 pub fn Return.quote(self) -> Repricing {
   claim succeeds == not @returned.is_empty()
   claim if succeeds {
-    result.refund.id == @id and result.refund.returned == @returned
+    result.refund.id == @id
+      and result.refund.returned == @returned
+      and result.refund.reason == @reason
   }
 
   if @returned.is_empty() { fail Refusal.nothing_scanned }
   var draft = copy @sale
-  draft.take_back(@id, @returned)
+  draft.take_back(@id, @returned, @reason)
 }
 
 // Makes the quoted refund on the saved sale. If another return has got in first, the quote may be
@@ -80,5 +86,5 @@ pub fn Return.apply(self, edit saved: Sale) -> Refund {
 
   check_is_new(@id, saved)
   if saved != @sale { fail Refusal.stale }
-  saved.take_back(@id, @returned).refund
+  saved.take_back(@id, @returned, @reason).refund
 }

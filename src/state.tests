@@ -1,7 +1,7 @@
 // These tests break each of the store's rules on purpose, which the commands never do. The last one
 // checks that the rules refuse nothing that the commands do.
 import ./names { Number, Register, Sku }
-import ./sales { Redemption }
+import ./sales { Reason, Redemption }
 import ./samples { dessert_coupons, items_of, sample_catalog }
 
 fn id_of(number: Str) -> TransactionId {
@@ -161,7 +161,7 @@ type Few = Int where 0 <= it < 3  // With few names, sales often share a member 
 
 type Visit =
   | buy(member: Few?, products: List<Few>, coupons: List<Few>, points: Redemption)
-  | bring_back(receipt: Size, places: List<Size>)
+  | bring_back(receipt: Size, places: List<Size>, reason: Reason)
 
 // A member can have the card that the rule on points counts guests' sales under.
 fn card_of(member: Few) -> Card { Card(["hana", "ken", "guest"][member]) }
@@ -194,9 +194,15 @@ fn State.buy(
   @record_sale(id, sale)
 }
 
-fn State.bring_back(edit self, id: TransactionId, receipt: TransactionId, places: [Size]) {
+fn State.bring_back(
+  edit self,
+  id: TransactionId,
+  receipt: TransactionId,
+  places: [Size],
+  reason: Reason,
+) {
   sale = @sale(receipt)
-  var request = Return(id, receipt, sale), kept = copy sale.kept
+  var request = Return(id, receipt, sale, reason), kept = copy sale.kept
   for place in places.first_items(kept.size) { _ = request.add(kept.remove(place % kept.size).sku) }
 
   _ = @record_return(request)
@@ -220,8 +226,8 @@ test "the rules allow any series of sales and returns" (visits: List<Visit>) {
         state.buy(id, member.map(it => card_of(it)), products, coupons, points)
         receipts.push(id)
       }
-      :bring_back(receipt, places) => if not receipts.is_empty() {
-        state.bring_back(id, receipts[receipt % receipts.size], places)
+      :bring_back(receipt, places, reason) => if not receipts.is_empty() {
+        state.bring_back(id, receipts[receipt % receipts.size], places, reason)
       }
     }
 
