@@ -1,6 +1,6 @@
 #!/usr/bin/env python3
 """Runs the built server with the largest basket, with many registers at once, and through a kill.
-It also opens a data folder that an older build wrote.
+It also opens data folders that older builds wrote.
 
 The test runner sets PROGRAM and PORT, and starts this in an empty folder.
 """
@@ -191,6 +191,27 @@ def check_largest_redemption(office):
     assert office.ok("POINTS ken")["balance"] == "0"
 
 
+def check_largest_faulty_returns(office):
+    """The baskets are of one product and of all different ones, and each is one bundle."""
+    register = Client(REGISTERS[0])
+    for number, skus in [("alike", [SKUS[1]] * MAX_ITEMS), ("different", SKUS[:MAX_ITEMS])]:
+        receipt = f"{REGISTERS[0]}/{number}"
+        scans = [f"SCAN {sku}" for sku in skus]
+        total = register.ok(f"OPEN {number}", *scans, "TOTAL")["total"]
+        register.ok(f"PAY {total}", f"RETURN whole {receipt} faulty", *scans)
+        assert fields(register.total(f"a whole faulty return from {number}")[-1])["refund"] == total
+        register.ok("CANCEL")
+
+        # Breaking up the bundle would leave an ordinary return with less than these lines.
+        lines = [fields(row) for row in office.send(f"RECEIPT {receipt}") if row.startswith("LINE")]
+        nets = sorted((int(line["net"]) for line in lines), reverse=True)
+        for start, end in [(0, 1), (1, 500), (500, MAX_ITEMS)]:
+            register.ok(f"RETURN from-{start} {receipt} faulty", *scans[start:end])
+            register.total(f"a faulty return from {number}")
+            assert int(register.ok("REFUND")["refund"]) == sum(nets[start:end])
+        assert office.ok(f"RECEIPT {receipt}")["refunded"] == total
+
+
 def race_for_points(office):
     """Mei has 100,000 points, and each register wants 30,000 of them for a sale that earns none."""
     registers = [Client(name) for name in REGISTERS]
@@ -241,8 +262,42 @@ def check_older_data():
         server.wait()
 
 
+def check_data_before_faulty_returns():
+    """The last build without faulty returns saved this folder, which has no `room` files either.
+
+    A guest bought four salmon as east/1, and returned one as east/2.
+    """
+    with tarfile.open(f"{HERE}/fixtures/before-faulty.tar.gz") as archive:
+        archive.extractall("before-faulty")
+    server = start_server(f"{HERE}/../catalog.json", "before-faulty/data")
+    try:
+        register = Client(REGISTERS[0])
+        rows = [
+            "BUNDLE 1 offer=three-rice-balls saving=190",
+            "LINE salmon price=180 discount=63 net=117 bundle=1",
+            "LINE salmon price=180 discount=63 net=117 bundle=1",
+            "LINE salmon price=180 discount=64 net=116 bundle=1",
+            "LINE salmon price=180 discount=0 net=180",
+            "REFUND east/2 items=salmon refund=180 points=0",
+        ]
+        assert register.send("RECEIPT east/1") == [*rows, "OK ready total=530 refunded=180 points=0"]
+
+        register.ok("RETURN 3 east/1 faulty", "SCAN salmon")
+        assert register.send("TOTAL")[-1] == "OK refunding kept=360 refund=117 points=0"
+        register.ok("REFUND")
+        assert register.send("RECEIPT east/1") == [
+            *rows,
+            f"REFUND {REGISTERS[0]}/3 items=salmon refund=117 points=0 reason=faulty",
+            "OK ready total=530 refunded=297 points=0",
+        ]
+    finally:
+        server.kill()
+        server.wait()
+
+
 def main():
     check_older_data()
+    check_data_before_faulty_returns()
     write_catalog()
     server = start_server()
     try:
@@ -251,6 +306,7 @@ def main():
         check_largest_baskets(office)
         check_spare_coupons(office)
         check_largest_redemption(office)
+        check_largest_faulty_returns(office)
         race_for_points(office)
         race_for_a_coupon()
 
