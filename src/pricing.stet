@@ -29,14 +29,34 @@ pub fn Bill.coupons(self) -> List<Code> { @bundles.filter_map(bundle => bundle.c
 
 // The net of each of this product's lines, highest first.
 pub fn Bill.nets(self, sku: Sku) -> List<Yen> {
+  claim every net: Int { result.count(it => it == net) == @lines_showing(sku, net) }
+  claim every at in 1..result.size { result[at - 1] >= result[at] }
+
   var nets = List<Yen>()
-  for bundle in @bundles {
-    for line in bundle.lines {
+  for done, bundle in @bundles {
+    invariant every net: Int {
+      nets.count(it => it == net) == @bundles[..done].sum(each => showing(each.lines, sku, net))
+    }
+
+    spec before = nets
+    for at, line in bundle.lines {
+      invariant every net: Int {
+        nets.count(it => it == net)
+          == before.count(it => it == net) + showing(bundle.lines[..at], sku, net)
+      }
+
       if line.item.sku == sku { nets.push(line.net()) }
     }
   }
 
-  for item in @singles {
+  spec bundled = nets
+  for done, item in @singles {
+    invariant every net: Int {
+      nets.count(it => it == net)
+        == bundled.count(it => it == net)
+          + @singles[..done].count(each => each.sku == sku and each.price == net)
+    }
+
     if item.sku == sku { nets.push(item.price) }
   }
 

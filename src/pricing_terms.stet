@@ -9,6 +9,16 @@ pub spec fn copies_in_bundle(bundle: Bundle, wanted: Item) -> Int {
   bundle.lines.count(line => line.item == wanted)
 }
 
+// How many of a bill's lines are for this product, and have this net.
+pub spec fn Bill.lines_showing(self, sku: Sku, net: Int) -> Int {
+  @bundles.sum(bundle => showing(bundle.lines, sku, net))
+    + @singles.count(item => item.sku == sku and item.price == net)
+}
+
+spec fn showing(lines: [Line], sku: Sku, net: Int) -> Int {
+  lines.count(line => line.item.sku == sku and line.item.price - line.discount == net)
+}
+
 spec fn fits_a_slot(item: Item, slots: [Slot]) -> Bool {
   any slot in slots { item.tags.has(slot.tag) }
 }

@@ -254,7 +254,7 @@ pub fn Sale.take_back(
     ordinary = max(old @paid() - result.kept.total, 0)
     result.refund.yen + result.refund.restored == match reason {
       :ordinary => ordinary
-      :faulty => min(max((old self).receipt_value(returned), ordinary), old @paid())
+      :faulty => min(max((old self).shown_for(returned), ordinary), old @paid())
     }
   }
 
@@ -267,6 +267,10 @@ pub fn Sale.take_back(
   }
 
   // Just the returned items leave, and nothing can come back more often than it was bought.
+  claim if succeeds {
+    without_items(old @kept, returned) returns rest and @kept == rest
+  }
+
   claim succeeds
     == every sku in returned { returned.count(it => it == sku) <= units(old @kept, sku) }
   claim if succeeds {
@@ -361,11 +365,38 @@ pub fn Sale.take_back(
   Repricing { kept: bill, refund }
 }
 
+// Nothing calls this. It's the proof that **marking a return as faulty never gets less from it:**
+// as much money, as many points restored and the same coupons. Any more earned points that it loses
+// are worth no more than the extra money.
+pub fn faulty_never_gets_less(sale: Sale, id: TransactionId, returned: [Sku]) -> ProofOnly<Bool> {
+  claim if succeeds { result }
+
+  var unmarked = copy sale, marked = copy sale
+  ordinary = unmarked.take_back(id, returned, :ordinary)
+  faulty = marked.take_back(id, returned, :faulty)
+  proof_only(
+    faulty.kept == ordinary.kept
+      and faulty.refund.yen >= ordinary.refund.yen
+      and faulty.refund.restored >= ordinary.refund.restored
+      and faulty.refund.yen - faulty.refund.points >= ordinary.refund.yen - ordinary.refund.points
+      and every code: Code {
+        faulty.refund.coupons.has(code) == ordinary.refund.coupons.has(code)
+      }
+  )
+}
+
 // The nets of these items' lines, added up. Each item that comes back, for whatever reason, uses up
 // its product's highest line that's left.
 fn Sale.receipt_value(self, returned: [Sku]) -> Yen {
+  claim result == @shown_for(returned)
+
   var back = @refunds.flat_map(refund => refund.returned), value = 0
-  for sku in returned {
+  for done, sku in returned {
+    invariant value == @shown_for(returned[..done])
+    invariant every each: Sku {
+      back.count(it => it == each) == @times_back(each) + returned[..done].count(it => it == each)
+    }
+
     value += @bill.nets(sku)[back.count(it => it == sku)]
     back.push(sku)
   }
@@ -400,6 +431,18 @@ fn without_items(items: [Item], skus: [Sku]) -> List<Item> {
 }
 
 pub spec fn units(items: [Item], sku: Sku) -> Int { items.count(item => item.sku == sku) }
+
+spec fn Sale.times_back(self, sku: Sku) -> Int {
+  @refunds.sum(refund => refund.returned.count(it => it == sku))
+}
+
+// The nth of a product to come back, over all of a sale's returns, has its nth highest line.
+spec fn Sale.shown_for(self, returned: [Sku]) -> Int {
+  sku = returned.last() else return 0
+  others = returned[..returned.size - 1]
+  place = @times_back(sku) + others.count(it => it == sku)
+  @shown_for(others) + (@bill.nets(sku).get(place) else 0)
+}
 
 pub spec fn Sale.holds(self, code: Code) -> Bool {
   any deal in @deals { deal.coupon == code }
