@@ -104,6 +104,7 @@ with one of these lines:
 | paying | `REDEEM n`, `REDEEM all` | Chooses how many points to pay with | |
 | paying | `PAY yen` | Saves the sale, spends its coupons and redeemed points, and adds those earned | ready |
 | ready | `RETURN number register/number` | Begins a return against a receipt | returning |
+| ready | `RETURN number register/number faulty` | The same, with all of its items marked as faulty | returning |
 | returning | `SCAN sku`, `VOID sku` | Adds or takes out one returned item | |
 | returning | `TOTAL` | Reprices what's kept, and quotes the refund | refunding |
 | refunding | `REFUND` | Saves the return. `coupons=` lists any that are given back | ready |
@@ -147,12 +148,32 @@ No other order or mix is tried, so showing just some of the coupons can be cheap
 - A slot takes the dearest items that fit, with ties going to the first product code.
 - A bundle's saving is spread over its items in proportion to their prices.
 - `TOTAL` shows only the bill that won, and a payment spends only the coupons on it.
-- A refund is what the customer has paid so far, less the price of what they keep, and never below 0.
-  It uses the prices, offers and points rate of the sale.
+- An ordinary refund is what the customer has paid so far, less the price of what they keep, and
+  never below 0. It uses the prices, offers and points rate of the sale.
 - What's kept gets the lowest of the four bills too, with the coupons that the sale still holds.
   That needn't be the bill that won at the sale.
 - A coupon is given back once that bill doesn't use it, unless the bill is more than was paid.
 - A sale earns a member a point for each whole `yen_per_point` of money that hasn't been refunded.
+
+## Faulty items
+A faulty return is worth the `net=` of its items' lines on the receipt, added up, or what an ordinary
+return of them is worth if that's more. Had the tea above been off, `RETURN 1002 shibuya-1/1001 faulty`
+would have given her 116 yen and not 60.
+
+**If a customer brings both kinds, do the ordinary return first.** An ordinary return is worked out
+from what's still paid, so one that comes second can be smaller by the extra that the fault gave.
+
+- Each item that comes back, faulty or not, uses up its product's highest line that's left.
+- A faulty return never gets more than is still paid. That can be less than its lines show, if an
+  earlier return was worth more than its own.
+- Its value goes back as any other does, and it gives back the coupons that an ordinary one would.
+  `TOTAL`'s rows and `kept=` still show what's kept, repriced.
+- Its row on `RECEIPT` ends with `reason=faulty`. No other reply shows the mark.
+- Any other word in place of `faulty` is `bad_arguments`. Both kinds of return share their numbers,
+  so send the word again when you repeat a faulty return that got no reply.
+
+Sales that are already saved can have faulty returns, and their earlier returns count as ordinary.
+But once a faulty return has been saved, an older build can't open the folder.
 
 ## Paying with points
 A point is worth one yen. Points are a way to pay, so the bill and its coupons stay as they were.
@@ -196,15 +217,22 @@ NOTES.md has the rules that must always hold, and the owner's decisions.
 - `VOID` takes out one of the named product, from a basket or a return, and changes nothing else.
 
 **Refunds**
-- A return gives back what has been paid in money and points, less the price of what's kept, and
-  never below 0. No money goes back until all of the redeemed points have.
+- An ordinary return gives back what has been paid in money and points, less the price of what's
+  kept, and never below 0.
+- A faulty return gives back its lines' nets, up to what's still paid, or an ordinary return's value
+  if that's more. The nth of a product to come back, of either kind, has its nth highest line.
+- Marking a return as faulty never gets less money or fewer points restored from it, and gives the
+  same coupons and the same bill for what's kept. It can lose more earned points, but never more of
+  them than the extra yen. This is about that one return, and not the ones after it.
+- No money goes back until all of the redeemed points have.
 - A sale's returns never give back more money than was paid, or more points than were redeemed. They
   give back all of both once nothing is kept.
 - A member's balance never changes a refund, or gets one refused.
 - No item can come back more often than it was bought. After a return, the customer has paid no more
   than the shelf prices of what they keep.
 - A sale spends just the coupons that gave a discount. A return gives one back just when no kept
-  item uses it and the payment covers the kept items, so returning everything gives them all back.
+  item uses it and what was paid before that return covers the kept items, so returning everything
+  gives them all back.
 
 **The dialogue**
 - A register saves nothing except by `PAY` on a total or `REFUND` on a quote, so an abandoned basket
@@ -236,7 +264,8 @@ NOTES.md has the rules that must always hold, and the owner's decisions.
 - They're about parsed commands, and about the bills and refunds that replies are made from. Reading
   a line, writing a reply's text, signing in and reading the catalog's JSON are only tested.
 - That a command reaches the right function with the right name is only tested for `SCAN`, `VOID`,
-  `MEMBER`, `COUPON`, `OPEN`, `RETURN`, the office's commands and the queries.
+  `MEMBER`, `COUPON`, `OPEN`, `RETURN`, the office's commands and the queries. So is that the word
+  `faulty` marks the return.
 - A server that refused every request would keep many of these rules. It's proved just when a total,
   a quote, a coupon's lookup, a choice of points and the recording of a sale or a return are refused.
   That whole dialogues go through is only tested.
@@ -254,14 +283,16 @@ The store also checks each change against the rules on saved data, for the rows 
 saves nothing if one is broken. It's proved that these checks refuse none of the server's changes,
 except for the one that balances move with their sales, where that's only tested, on generated series
 of sales and returns. That no line is below zero is checked as each is made, and each `REDEEM` checks
-that its sale has no returns yet.
+that its sale has no returns yet. A faulty return checks that each of its items has a line left.
 
 ### Only tested
 - Every row of a bill, each refund and each coupon's code are compared with a plain model, over
   generated catalogs. That covers the order of a bundle's lines, and which of them gets an odd yen.
 - Sales from before there were four bills are tested by building one as the older program did, and
-  not from a data folder that it wrote. test/run.py opens a real folder from before `REDEEM`.
+  not from a data folder that it wrote. test/run.py opens real folders from before `REDEEM`, and
+  from before faulty returns.
 - Simulations cover races between registers, and that confirmed payments and refunds survive crashes
   and disk faults.
 - test/run.py runs the built server with the largest baskets, 50 registers at once and a kill. It
-  also checks that a full basket totals in under a second, even with 1,000 used or spare coupons.
+  also checks that a full basket totals in under a second, even with 1,000 used or spare coupons,
+  and that a faulty return of one does too.
