@@ -197,7 +197,8 @@ NOTES.md has the rules that must always hold, and the owner's decisions.
 ## What's proved
 **Which bill wins**
 - A basket gets the lowest of the four bills, and the earliest of any that tie. So does what's kept
-  after a return, from the sale's offers and the coupons that it still holds.
+  after a return, from the offers saved with the sale and the coupons that it still holds. That
+  those are all of the offers that the customer was entitled to is only tested.
 - With a card, a basket's total is never more than a guest's for the same items.
 - With coupons, a basket's total is either lower than with none, or it has the very same bill and
   spends no coupon.
@@ -217,29 +218,30 @@ NOTES.md has the rules that must always hold, and the owner's decisions.
 - `VOID` takes out one of the named product, from a basket or a return, and changes nothing else.
 
 **Refunds**
-- An ordinary return gives back what has been paid in money and points, less the price of what's
+- An ordinary return gives back what's still paid in money and points, less the price of what's
   kept, and never below 0.
 - A faulty return gives back its lines' nets, up to what's still paid, or an ordinary return's value
-  if that's more. The nth of a product to come back, of either kind, has its nth highest line.
-- Marking a return as faulty never gets less money or fewer points restored from it, and gives the
-  same coupons and the same bill for what's kept. It can lose more earned points, but never more of
-  them than the extra yen. This is about that one return, and not the ones after it.
+  if that's more. Each item that comes back, faulty or not, uses up its product's highest line
+  that's left.
+- Marking a return as faulty never lowers the money or the redeemed points that it gives back, and
+  changes neither its coupons nor the bill for what's kept. It can cost more earned points, but at
+  most one for each extra yen. A later return may still get less because of the mark.
 - No money goes back until all of the redeemed points have.
 - A sale's returns never give back more money than was paid, or more points than were redeemed. They
   give back all of both once nothing is kept.
 - A member's balance never changes a refund, or gets one refused.
 - No item can come back more often than it was bought. After a return, the customer has paid no more
   than the shelf prices of what they keep.
-- A sale spends just the coupons that gave a discount. A return gives one back just when no kept
-  item uses it and what was paid before that return covers the kept items, so returning everything
-  gives them all back.
+- A sale spends only the coupons that gave a discount. A return gives one back if no kept item uses
+  it and what was still paid before that return covers the kept items, and not otherwise. So
+  returning everything gives them all back.
 
 **The dialogue**
 - A register saves nothing except by `PAY` on a total or `REFUND` on a quote, so an abandoned basket
   uses up no coupon or point. After a total, nothing changes the basket until it's paid or canceled.
-- `REDEEM` changes only how much of the total is paid in points. For the balance that it's given, it
-  chooses or refuses as described above. That this is the member's own balance, and that a guest
-  gets `needs_member`, are only tested.
+- `REDEEM` changes only how much of the total is paid in points. Given a request and a balance, the
+  points are chosen or refused as described above. That these are the register's request and the
+  member's own balance, and that a guest gets `needs_member`, are only tested.
 - `PAY` saves the sale that `TOTAL` showed, with the points that `REDEEM` last showed. It does so
   only for enough money to cover the rest, and gives the right change. `REFUND` gives the yen, points
   and coupons that `TOTAL` quoted. Neither is confirmed until the store has taken it.
@@ -263,27 +265,27 @@ NOTES.md has the rules that must always hold, and the owner's decisions.
 ### Where the proofs stop
 - They're about parsed commands, and about the bills and refunds that replies are made from. Reading
   a line, writing a reply's text, signing in and reading the catalog's JSON are only tested.
-- That a command reaches the right function with the right name is only tested for `SCAN`, `VOID`,
-  `MEMBER`, `COUPON`, `OPEN`, `RETURN`, the office's commands and the queries. So is that the word
-  `faulty` marks the return.
-- A server that refused every request would keep many of these rules. It's proved just when a total,
-  a quote, a coupon's lookup, a choice of points and the recording of a sale or a return are refused.
-  That whole dialogues go through is only tested.
+- It's only tested that a command acts on the product, card, coupon, number or receipt that it
+  names, and that the word `faulty` marks the return.
+- A server that refused every request would keep many of these rules. The exact grounds for refusal
+  are proved for making a total or a quote, looking up a coupon, choosing points, and recording a
+  sale or a return. That whole dialogues go through is only tested.
 - The order of offers needs no product to fit two slots of one offer. That's proved of every catalog
   that's accepted and every basket that's totaled, and a return keeps it true. Nothing checks it
   again when a sale is read from disk.
 - The rules on coupons and balances are proved from an empty store onward. Nothing audits a data
-  folder that was written in some other way.
-- They take the store's word that it runs changes one at a time, keeps their rows and undoes one
-  that fails. They say nothing about a request that panics. That `change` in src/state.stet asks the
-  store to undo only a refused change is only tested.
+  folder that an older build wrote, or that was changed from outside.
+- The proofs trust the store to run changes one at a time, keep what they save and undo one that
+  fails. They say nothing about a request that panics. It's only tested that the server asks the
+  store to undo refused changes, and no others.
 
 ### Checked at run time
-The store also checks each change against the rules on saved data, for the rows that it edits, and
-saves nothing if one is broken. It's proved that these checks refuse none of the server's changes,
-except for the one that balances move with their sales, where that's only tested, on generated series
-of sales and returns. That no line is below zero is checked as each is made, and each `REDEEM` checks
-that its sale has no returns yet. A faulty return checks that each of its items has a line left.
+- The store also checks each change against the rules on saved data, for the rows that it edits, and
+  saves nothing if one is broken. It's proved that the server's changes pass all of these checks but
+  one. That they pass the check on balances is only tested, on generated sales and returns.
+- Each line is checked, as it's made, not to be below zero.
+- `REDEEM` checks that its sale has no returns yet.
+- A faulty return checks that each of its items has a line left.
 
 ### Only tested
 - Every row of a bill, each refund and each coupon's code are compared with a plain model, over
@@ -294,5 +296,5 @@ that its sale has no returns yet. A faulty return checks that each of its items 
 - Simulations cover races between registers, and that confirmed payments and refunds survive crashes
   and disk faults.
 - test/run.py runs the built server with the largest baskets, 50 registers at once and a kill. It
-  also checks that a full basket totals in under a second, even with 1,000 used or spare coupons,
-  and that a faulty return of one does too.
+  also checks that, with its catalog, a full basket totals in under a second, even with 1,000 used
+  or spare coupons, and that a faulty return of one does too.
