@@ -42,3 +42,39 @@ The first four follow the ticket or NOTES.md. The first five use the sample cata
    for 1,000 different offers that each ask for 1,001 items, a full basket took over 8 seconds. With
    a members' offer as well, the connection was dropped. Other registers wait for a total. No real
    catalog is likely to come near this.
+
+## 2027-01-07, at 097545e (upgrades, real disk faults, growth and unusual clients)
+**No bug found.** This looked where the review above didn't, and all of it ran against built servers.
+
+- One data folder went through five builds, from the first (29749da) to this one, with kills and
+  stops between them. Its 75,000 sales and 59,000 returns agreed with a separate model of totals,
+  refunds, points and coupons, and no upgrade changed a receipt. That includes real sales from before
+  there were four bills. Each older build refused the final folder, and left it whole.
+- The server's own writes and syncs were made to fail, stall or end in a kill, while 12 connections
+  raced and repeated sales and returns. Nothing confirmed was lost or recorded twice. A repeat that
+  waited behind a failing first try got `BYE store_failed`, and not `duplicate`.
+- Table files that were cut short, swapped or missing, and a damaged or older journal, each stopped
+  the server from starting. For damage inside a table, see 2. Nested data folders stayed apart.
+- 758,000 sales in 256 MB, and 289,000 in 64 MB, each took under 0.1 s. After a kill, every receipt
+  was there, and their points added up to the 20,000 members' balances.
+- 2,000 connections that were reset just after `PAY` and then repeated made 2,000 sales. A `PAY` or
+  `REFUND` with no line ending wasn't run. 100 clients that never read, 3,000 silent strangers and a
+  full listener held up no register. A basket left for 15 minutes kept its coupon and its number.
+- Malformed token settings, and catalogs in Shift JIS or UTF-16, were refused at startup. A byte
+  order mark and CRLF work. A hand-over to a second process kept a payment made during it.
+
+### For the owner to decide
+The seven cases above still stand, since the code hasn't changed.
+
+1. **An empty line drops the basket.** `OPEN 5`, `SCAN tuna` and then an empty line get
+   `BYE unknown_command`. So does a full-width space after a command's word. Nothing is charged or
+   spent, but a register that sends a spare line ending has to send its whole basket again.
+2. **Damage inside a table file doesn't stop a start, and only a backup cures it.** With 149 bits
+   flipped in one, the server started, and 14 of 4,055 lookups got `BYE store_failed`. None got a
+   wrong answer. The log says that saving will stop too, until the file is restored. Each start also
+   logs that there's no backup, and README.md doesn't say how to take one.
+3. **A very large catalog slows every restart.** 50,000 products and 3,000 offers took 14 s to start,
+   and a new price needs a restart. 5,000 products and 300 offers took 0.1 s.
+4. **A basket within README.md's limits can be too large to save.** With 600 tags of 64 letters on a
+   product, 1,000 of it get `BYE store_failed` at `PAY`, and nothing is saved. With 100 such tags it
+   works. No real catalog is likely to come near this.
