@@ -1082,7 +1082,7 @@ test "a faulty item gets its line's net, and the receipt says why after a kill" 
   })
 }
 
-test "an ordinary return after a faulty one needs a new number, and starts from what's still paid" {
+test "an ordinary return after a faulty one needs a new number, and gets its line's net" {
   with_sale(() => {
     expect_return("2 east/1 faulty", "green-tea", kept: 500, refund: "refund=116 points=-1")
     for mark in ["", "faulty"] {
@@ -1093,11 +1093,11 @@ test "an ordinary return after a faulty one needs a new number, and starts from 
       expect send("west", "RETURN 3 east/1 {mark}") == "ERR ready bad_arguments"
     }
 
-    expect_return("3 east/1", "tuna", kept: 350, refund: "refund=94 points=-1")
+    expect_return("3 east/1", "tuna", kept: 350, refund: "refund=124 points=-1")
     expect send("west", "RETURN 3 east/1 faulty") == "ERR ready duplicate"
     expect send("office", "RECEIPT east/1").lines().last_items(2) == [
-      "REFUND west/3 items=tuna refund=94 points=-1",
-      "OK office total=560 refunded=210 points=3",
+      "REFUND west/3 items=tuna refund=124 points=-1",
+      "OK office total=560 refunded=240 points=3",
     ]
   })
 }
@@ -1174,20 +1174,6 @@ test "the mark lasts through a void, and ends with its return" {
   })
 }
 
-// README.md's advice on the order of returns rests on this.
-test "a customer who brings both kinds can get more if the ordinary return is first" {
-  is_ordinary_first = each(true, false)
-  with_sale(() => {
-    if is_ordinary_first {
-      expect_return("2 east/1", "pudding", kept: 390, refund: "refund=170 points=-2 coupons=c1")
-      expect_return("3 east/1 faulty", "green-tea", kept: 330, refund: "refund=116 points=-1")
-    } else {
-      expect_return("2 east/1 faulty", "green-tea", kept: 500, refund: "refund=116 points=-1")
-      expect_return("3 east/1", "pudding", kept: 330, refund: "refund=114 points=-1 coupons=c1")
-    }
-  })
-}
-
 test "when two registers refund a faulty item at once, its line is paid out once" {
   with_server(() => {
     sell_salmon_to_guest(4, total: 530)
@@ -1196,6 +1182,69 @@ test "when two registers refund a faulty item at once, its line is paid out once
 
     replies = simulate(only: [], () => tasks.map(["east", "west"], it => send(it, "REFUND")))
     expect replies.sorted() == ["ERR refunding stale", "OK ready refund=180 points=0"]
+  })
+}
+
+// ## Returns after a faulty one
+
+fn sell_salmon_and_tea_to_guest() {
+  expect send_all("east", "OPEN 1, {"SCAN salmon, ".repeat(3)}SCAN barley-tea, TOTAL, PAY 460")
+    == "OK ready receipt=east/1 change=0"
+}
+
+test "a later return doesn't take back what a fault gave" {
+  with_server(() => {
+    sell_salmon_and_tea_to_guest()
+    expect_return("2 east/1 faulty", "salmon", kept: 470, refund: "refund=117 points=0")
+    expect_return("3 east/1", "barley-tea", kept: 360, refund: "refund=110 points=0")
+    expect_return("4 east/1", "salmon", kept: 180, refund: "refund=117 points=0")
+    expect_return("5 east/1", "salmon", kept: 0, refund: "refund=116 points=0")
+  })
+}
+
+test "with no faulty return, a later one first makes up for a broken bundle" {
+  with_server(() => {
+    sell_salmon_and_tea_to_guest()
+    expect_return("2 east/1", "salmon", kept: 470, refund: "refund=0 points=0")
+    expect_return("3 east/1", "barley-tea", kept: 360, refund: "refund=100 points=0")
+  })
+}
+
+test "after a faulty return, a coupon comes back with its dessert" {
+  mark = each("", "faulty")
+  with_coupon(() => {
+    _ = total_for_hana("salmon salmon salmon daifuku", ["c1"])
+    expect send("east", "PAY 460") == "OK ready receipt=east/1 change=0"
+    expect_return("2 east/1 faulty", "salmon", kept: 470, refund: "refund=117 points=-1")
+
+    refund = "refund=110 points=-1 coupons=c1"
+    expect_return("3 east/1 {mark}", "daifuku", kept: 360, refund: refund)
+    expect send_all("east", "OPEN 4, {pudding_with_coupon}, PAY 170")
+      == "OK ready receipt=east/4 change=0"
+  })
+}
+
+test "after a faulty return, an ordinary one gets no more than it takes off the kept items' price" {
+  with_coupon(() => {
+    _ = total_for_hana("pudding daifuku salmon", ["c1"])
+    expect send("east", "PAY 510") == "OK ready receipt=east/1 change=0"
+    expect_return("2 east/1 faulty", "pudding", kept: 290, refund: "refund=220 points=-3")
+
+    // Its line shows 160, but the coupon has moved to it.
+    expect_return("3 east/1", "daifuku", kept: 180, refund: "refund=110 points=-1 coupons=c1")
+  })
+}
+
+test "a pudding and a faulty tea get their lines' nets in either order" {
+  is_ordinary_first = each(true, false)
+  with_sale(() => {
+    if is_ordinary_first {
+      expect_return("2 east/1", "pudding", kept: 390, refund: "refund=170 points=-2 coupons=c1")
+      expect_return("3 east/1 faulty", "green-tea", kept: 330, refund: "refund=116 points=-1")
+    } else {
+      expect_return("2 east/1 faulty", "green-tea", kept: 500, refund: "refund=116 points=-1")
+      expect_return("3 east/1", "pudding", kept: 330, refund: "refund=170 points=-2 coupons=c1")
+    }
   })
 }
 

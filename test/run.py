@@ -295,9 +295,36 @@ def check_data_before_faulty_returns():
         server.wait()
 
 
+def check_data_after_a_fault():
+    """The last build whose later returns took back what a fault gave saved this folder.
+
+    Hana bought three salmon and a daifuku with c1 as east/1, and returned a faulty salmon as east/2.
+    """
+    with tarfile.open(f"{HERE}/fixtures/after-a-fault.tar.gz") as archive:
+        archive.extractall("after-a-fault")
+    server = start_server(f"{HERE}/../catalog.json", "after-a-fault/data")
+    try:
+        register = Client(REGISTERS[0])
+        for mark in ["faulty", ""]:
+            register.ok(f"RETURN 3 east/1 {mark}", "SCAN daifuku")
+            assert register.send("TOTAL")[-1] == "OK refunding kept=360 refund=110 points=-1 coupons=c1"
+            register.ok("CANCEL" if mark else "REFUND")
+
+        assert register.send("RECEIPT east/1")[-3:] == [
+            "REFUND east/2 items=salmon refund=117 points=-1 reason=faulty",
+            f"REFUND {REGISTERS[0]}/3 items=daifuku refund=110 points=-1 coupons=c1",
+            "OK ready total=460 refunded=227 points=2",
+        ]
+        register.ok("OPEN 4", "MEMBER hana", "COUPON c1", "SCAN pudding", "TOTAL", "PAY 170")
+    finally:
+        server.kill()
+        server.wait()
+
+
 def main():
     check_older_data()
     check_data_before_faulty_returns()
+    check_data_after_a_fault()
     write_catalog()
     server = start_server()
     try:
