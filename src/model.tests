@@ -198,7 +198,8 @@ test "a sale and its returns agree with the model" (
   balance: Balance,
   drawn_reasons: [Reason; 4],
 ) {
-  reasons = each([Reason.ordinary; 4], drawn_reasons)
+  fault_first = [Reason.faulty, :ordinary, drawn_reasons[2], :ordinary]
+  reasons = each([Reason.ordinary; 4], fault_first, drawn_reasons)
   is_older = world.is_member and each(false, true)  // It was saved when there was only one bill.
   var sale = real_sale(world, units.map(unit => unit.0), is_older)
   var kept = List.filled_by(6, product => units.count(unit => unit.0 == product))
@@ -225,6 +226,7 @@ test "a sale and its returns agree with the model" (
 
   for visit in 0..4 {
     returned = units.filter(unit => unit.1 == visit).map(unit => unit.0)
+    before = plain_lowest(world, kept, coupons).total
     var nets = 0
     for product in returned {
       kept[product] -= 1
@@ -237,6 +239,11 @@ test "a sale and its returns agree with the model" (
     if repriced.total <= paid {
       paid = repriced.total
       coupons = repriced.coupons
+    }
+
+    if reasons[..visit].has(:faulty) {
+      paid = min(paid, paid_before - min(min(before - repriced.total, nets), paid_before))
+      if repriced.total <= max(before, paid_before) { coupons = repriced.coupons }
     }
 
     // NOTES.md's rule 5 is why this stops at 0.

@@ -249,12 +249,22 @@ pub fn Sale.take_back(
       and (result.refund.yen == 0 or result.refund.restored == old @points_spent())
   }
 
+  spec follows_fault = any earlier in old @refunds { earlier.reason is :faulty }
+  spec price_before = lowest.bill(old @kept, old @deals).total
+
   // **What a return is worth,** in money and points together.
   claim if succeeds {
-    ordinary = max(old @paid() - result.kept.total, 0)
+    shown = (old self).shown_for(returned)
+    overpaid = max(old @paid() - result.kept.total, 0)
+    ordinary = if follows_fault {
+      max(min(min(price_before - result.kept.total, shown), old @paid()), overpaid)
+    } else {
+      overpaid
+    }
+
     result.refund.yen + result.refund.restored == match reason {
       :ordinary => ordinary
-      :faulty => min(max((old self).shown_for(returned), ordinary), old @paid())
+      :faulty => min(max(shown, ordinary), old @paid())
     }
   }
 
@@ -288,12 +298,14 @@ pub fn Sale.take_back(
   claim if succeeds { @paid() <= @kept.sum(item => item.price) }
 
   // **A coupon comes back** just when no kept item uses it, and the payment covers the kept items.
+  // After a faulty return, it's enough that their price hasn't risen.
   claim if succeeds {
     every code: Code {
       result.refund.coupons.has(code)
         == ((old self).holds(code)
           and not has_coupon(result.kept, code)
-          and result.kept.total <= old @paid())
+          and (result.kept.total <= old @paid()
+            or (follows_fault and result.kept.total <= price_before)))
     }
   }
 

@@ -168,6 +168,33 @@ test "a faulty item can't come back unless it was bought" {
   expect give_back(edit sale, each("bag", "tuna tuna"), :faulty) fails Refusal.not_returnable
 }
 
+type Food = Int where 0 <= it < 7
+
+fn foods(chosen: [Food]) -> Text {
+  skus = ["salmon", "tuna", "plum", "green-tea", "barley-tea", "pudding", "daifuku"]
+  chosen.map(food => skus[food]).join(" ")
+}
+
+// No offer takes a bag, and no dessert lowers the price of the rest.
+test "whatever a fault gave, a bag still gets its price, and a coupon comes back with the desserts" (
+  faulty: List<Food>,
+  later: List<(Food, Reason)>,
+  kept: List<Food>,
+) {
+  spoiled = "salmon {foods(faulty)}"
+  others = foods(later.map(it => it.0) + kept)
+  var sale = sell("{spoiled} {others} daifuku bag", coupons: "a b")
+  _ = give_back(edit sale, spoiled, :faulty)
+  for (food, reason) in later { _ = give_back(edit sale, foods([food]), reason) }
+
+  still_paid = sale.out_of_pocket()
+  expect give_back(edit sale, "bag").yen >= min(3, still_paid)
+
+  desserts = foods(kept).words().filter(sku => sku is "pudding" | "daifuku")
+  _ = give_back(edit sale, "daifuku {desserts.join(" ")}", each(Reason.all))
+  expect sale.coupons().is_empty()
+}
+
 // A sale as it was saved before members got the lowest of four bills: one bill from all the deals.
 pub fn older_sale(items: [Item], deals: [Deal], member: Card?, yen_per_point: Count) -> Sale {
   bill = pricing.price(items, deals)
