@@ -1,16 +1,14 @@
 # Notes
 
 ## Open questions
-- Should a faulty item ever get more than is still paid on its sale? The ticket gives it its line's
-  net, but an earlier return may have refunded part of that. After the ticket's case 5, the daifuku's
-  line shows 160 and only 110 is still paid. Rule 5 outranks the ticket, so she gets 110.
+None.
 
 ## Rules that must always hold
 1. No item of mine counts toward two bundles, and none is left off or charged twice.
 2. The lines of my receipt add up to its total, in whole yen, and none is below zero.
 3. If I walk away without paying, I still have my coupons.
 4. A coupon discounts only one sale, unless a return has given it back.
-5. However I split my returns, I get back no more money than I paid and no more points than I
+5. However I split or mix my returns, I get back no more money than I paid and no more points than I
    redeemed. If I return everything, I get all of both.
 6. A sale earns just the points that the money I'm still out of pocket earns. My balance is always
    what my sales still earn, less the points that I've redeemed and not had back.
@@ -44,11 +42,14 @@
   balance has grown since.
 
 ### The owner's decisions
-- If the kept items cost more than was paid, an ordinary return's refund is 0, and nothing is
-  charged. A refund is never taken back either, so a series of returns can give more than one return
-  of the same items, though never more than was paid.
+- If the kept items cost more than was paid, nothing is charged, and an ordinary return's refund is 0
+  unless the sale has had a faulty return. A refund is never taken back either, so a series of
+  returns can give more than one return of the same items, though never more than was paid.
 - A faulty return is worth the nets of its items' lines on the receipt, or what an ordinary return of
-  them is worth if that's more. A later ordinary return is worked out from what's still paid.
+  them is worth if that's more. It never gets more than is still paid.
+- Once a sale has had a faulty return, an ordinary one is worth the least of what it takes off the
+  kept items' price, its lines' nets and what's still paid. If what's still paid less the price of
+  what's kept is more, it's worth that. This goes for saved sales too, whose refunds don't change.
 - Each item that comes back, faulty or not, uses up its product's line with the highest net that's
   left. Returns that were saved before they could be faulty count as ordinary.
 - A refund may be more than the returned item's price, as when the rest then make a better bundle.
@@ -57,8 +58,10 @@
 - Coupons don't stack with bundles. A coupon unlocks one bundle, which has its own place in the
   stated order, and its items count toward no other.
 - A return gives a coupon back once the bill for what's kept doesn't use it, and what the customer
-  has paid covers that bill. Until then it stays spent, and may move to another kept item. A faulty
-  return gives back the same coupons as an ordinary one, even if its refund leaves that bill short.
+  has paid covers that bill. After a faulty return, it's enough that the return doesn't raise the
+  kept items' price. Until then the coupon stays spent, and may move to another kept item.
+- A faulty return gives back the same coupons as an ordinary one, even if its refund leaves the kept
+  items' bill short, or an earlier refund included the coupon's saving.
 - A point is worth one yen toward a sale. Points are a way to pay, and no discount, so they change
   no bill, line or coupon. Only money earns points, and those that a sale earns can't pay for it.
 - A return counts points as payment, for its value and for the coupons that it gives back. The value

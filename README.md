@@ -149,7 +149,8 @@ No other order or mix is tried, so showing just some of the coupons can be cheap
 - A bundle's saving is spread over its items in proportion to their prices.
 - `TOTAL` shows only the bill that won, and a payment spends only the coupons on it.
 - An ordinary refund is what the customer has paid so far, less the price of what they keep, and
-  never below 0. It uses the prices, offers and points rate of the sale.
+  never below 0. It uses the prices, offers and points rate of the sale. After a faulty return it can
+  be more, and coupons can come back sooner, as the next section says.
 - What's kept gets the lowest of the four bills too, with the coupons that the sale still holds.
   That needn't be the bill that won at the sale.
 - A coupon is given back once that bill doesn't use it, unless the bill is more than was paid.
@@ -160,9 +161,6 @@ A faulty return is worth the `net=` of its items' lines on the receipt, added up
 return of them is worth if that's more. Had the tea above been off, `RETURN 1002 shibuya-1/1001 faulty`
 would have given her 116 yen and not 60.
 
-**If a customer brings both kinds, do the ordinary return first.** An ordinary return is worked out
-from what's still paid, so one that comes second can be smaller by the extra that the fault gave.
-
 - Each item that comes back, faulty or not, uses up its product's highest line that's left.
 - A faulty return never gets more than is still paid. That can be less than its lines show, if an
   earlier return was worth more than its own.
@@ -172,8 +170,17 @@ from what's still paid, so one that comes second can be smaller by the extra tha
 - Any other word in place of `faulty` is `bad_arguments`. Both kinds of return share their numbers,
   so send the word again when you repeat a faulty return that got no reply.
 
-Sales that are already saved can have faulty returns, and their earlier returns count as ordinary.
-But once a faulty return has been saved, an older build can't open the folder.
+Once a sale has a faulty return, its later returns don't take back what the fault gave. Here "before"
+is the price of what's kept before the return, with the coupons that the sale then holds.
+
+- An ordinary return is worth the least of three amounts: before less its `kept=`, its lines' nets,
+  and what's still paid. If what's still paid less its `kept=` is more, it's worth that instead.
+- Either kind gives back the coupons that the bill for what's kept doesn't use, provided that `kept=`
+  is at most the greater of before and what's still paid.
+
+These rules go for sales that are already saved, though their saved refunds don't change, and returns
+from before there were faulty ones count as ordinary. Once a faulty return has been saved, a build
+from before them can't open the folder.
 
 ## Paying with points
 A point is worth one yen. Points are a way to pay, so the bill and its coupons stay as they were.
@@ -219,7 +226,8 @@ NOTES.md has the rules that must always hold, and the owner's decisions.
 
 **Refunds**
 - An ordinary return gives back what's still paid in money and points, less the price of what's
-  kept, and never below 0.
+  kept, and never below 0. After a faulty return, it gives the least of the three amounts above, if
+  that's more.
 - A faulty return gives back its lines' nets, up to what's still paid, or an ordinary return's value
   if that's more. Each item that comes back, faulty or not, uses up its product's highest line
   that's left.
@@ -233,8 +241,9 @@ NOTES.md has the rules that must always hold, and the owner's decisions.
 - No item can come back more often than it was bought. After a return, the customer has paid no more
   than the shelf prices of what they keep.
 - A sale spends only the coupons that gave a discount. A return gives one back if no kept item uses
-  it and what was still paid before that return covers the kept items, and not otherwise. So
-  returning everything gives them all back.
+  it and what was still paid before that return covers the kept items. After a faulty return, it's
+  enough that their price hasn't risen. No coupon comes back otherwise, and returning everything
+  gives them all back.
 
 **The dialogue**
 - A register saves nothing except by `PAY` on a total or `REFUND` on a quote, so an abandoned basket
@@ -285,16 +294,16 @@ NOTES.md has the rules that must always hold, and the owner's decisions.
   one. That they pass the check on balances is only tested, on generated sales and returns.
 - Each line is checked, as it's made, not to be below zero.
 - `REDEEM` checks that its sale has no returns yet.
-- A faulty return checks that each of its items has a line left.
+- A faulty return, and any return after one, checks that each of its items has a line left.
 
 ### Only tested
 - Every row of a bill, each refund and each coupon's code are compared with a plain model, over
   generated catalogs. That covers the order of a bundle's lines, and which of them gets an odd yen.
 - Sales from before there were four bills are tested by building one as the older program did, and
-  not from a data folder that it wrote. test/run.py opens real folders from before `REDEEM`, and
-  from before faulty returns.
+  not from a data folder that it wrote. test/run.py opens real folders from before `REDEEM`, from
+  before faulty returns, and from before the rules on the returns that follow one.
 - Simulations cover races between registers, and that confirmed payments and refunds survive crashes
   and disk faults.
 - test/run.py runs the built server with the largest baskets, 50 registers at once and a kill. It
   also checks that, with its catalog, a full basket totals in under a second, even with 1,000 used
-  or spare coupons, and that a faulty return of one does too.
+  or spare coupons, and that a faulty return of one does too, as does a return after that.

@@ -227,8 +227,8 @@ fn is_part_of(part: [Item], whole: [Item]) -> Bool {
 pub data Repricing { kept: Bill, refund: Refund }
 
 // Takes back one item for each product code, and refunds whatever the customer has paid beyond the
-// price of the rest. Faulty items get what the receipt shows for them, if that's more. The refund
-// goes back as points first, and then as money.
+// price of the rest. Faulty items get what the receipt shows for them, if that's more, and a later
+// return doesn't take that back. The refund goes back as points first, and then as money.
 pub fn Sale.take_back(
   edit self,
   id: TransactionId,
@@ -338,17 +338,12 @@ pub fn Sale.take_back(
   }
 
   bill = lowest.bill(kept, @deals)
-  paid = @paid()
+  covered = @covered()
+  value = @return_value(returned, reason, bill.total, covered)
 
   // Breaking up a bundle can make fewer items cost more. The customer isn't charged for that, but
   // then hasn't paid the price without the coupons either, so doesn't get those back.
-  is_covered = bill.total <= paid
-  var value = if is_covered { paid - bill.total } else { 0 }
-  deals = if is_covered { without_unused_coupons(@deals, bill) } else { @deals }
-
-  // An earlier return may have been worth more than its own lines, and so have refunded part of
-  // these. That part isn't refunded twice.
-  if reason is :faulty { value = max(value, min(@receipt_value(returned), paid)) }
+  deals = if bill.total <= covered { without_unused_coupons(@deals, bill) } else { @deals }
 
   // Showing this here, before the sale changes, keeps the proof quick.
   prove deals == @deals.filter(
@@ -375,6 +370,28 @@ pub fn Sale.take_back(
     and @refunds[old @refunds.size..] == [refund]
   prove @deals == (old @deals).filter(deal => deal.coupon is not some(code) or @holds(code))
   Repricing { kept: bill, refund }
+}
+
+fn Sale.has_faulty_return(self) -> Bool { @refunds.any(refund => refund.reason is :faulty) }
+
+// How much of the kept items' price counts as settled. A fault may have left the customer paying
+// less than that price, and they don't owe the difference.
+fn Sale.covered(self) -> Yen {
+  if @has_faulty_return() { max(lowest.bill(@kept, @deals).total, @paid()) } else { @paid() }
+}
+
+// What a return is worth, in money and points together, if the rest then cost `kept_price`.
+fn Sale.return_value(self, returned: [Sku], reason: Reason, kept_price: Yen, covered: Yen) -> Yen {
+  overpaid = max(@paid() - kept_price, 0)
+  if reason is :ordinary and not @has_faulty_return() { return overpaid }
+
+  // An earlier return may have been worth more than its own lines, and so have refunded part of
+  // these. That part isn't refunded twice.
+  nets = min(@receipt_value(returned), @paid())
+  match reason {
+    :ordinary => max(overpaid, min(nets, covered - kept_price))
+    :faulty => max(overpaid, nets)
+  }
 }
 
 // Nothing calls this. It's the proof that **marking a return as faulty never gets less from it:**

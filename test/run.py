@@ -212,6 +212,21 @@ def check_largest_faulty_returns(office):
         assert office.ok(f"RECEIPT {receipt}")["refunded"] == total
 
 
+def check_largest_returns_after_a_fault(office):
+    """These are priced twice, before and after. Each item has a coupon, which comes back with it."""
+    register = Client(REGISTERS[0])
+    receipt = f"{REGISTERS[0]}/after-a-fault"
+    coupons = [f"COUPON {code}" for code in CODES[:MAX_ITEMS]]
+    sell_largest_basket(register, "after-a-fault", ["MEMBER hana", *coupons])
+    for start, end, mark in [(0, 1, "faulty"), (1, 2, ""), (2, 500, ""), (500, MAX_ITEMS, "")]:
+        register.ok(f"RETURN from-{start} {receipt} {mark}", *(f"SCAN {sku}" for sku in SKUS[start:end]))
+        register.total("a return after a faulty one")
+        refund = register.ok("REFUND")
+        assert int(refund["refund"]) == sum(MAX_PRICE - n - COUPON_OFF for n in range(start, end))
+        assert len(refund["coupons"].split(",")) == end - start
+    assert office.ok("POINTS hana")["balance"] == "0"
+
+
 def race_for_points(office):
     """Mei has 100,000 points, and each register wants 30,000 of them for a sale that earns none."""
     registers = [Client(name) for name in REGISTERS]
@@ -334,6 +349,7 @@ def main():
         check_spare_coupons(office)
         check_largest_redemption(office)
         check_largest_faulty_returns(office)
+        check_largest_returns_after_a_fault(office)
         race_for_points(office)
         race_for_a_coupon()
 
