@@ -637,20 +637,6 @@ test "a return that's sent again while its first try is being saved is a duplica
   })
 }
 
-test "a sale that's sent again while its first try is being saved is a duplicate at PAY" {
-  with_coupon(() => {
-    _ = send_all("east", "OPEN 1, {pudding_with_coupon}")
-    hang_up_while_saving("east", "PAY 170")
-    expect send("east", "RECEIPT east/1") == "ERR ready unknown_receipt"
-    expect send("east", "OPEN 1") == "OK scanning"
-
-    wait(5s)
-    expect send_all("east", "MEMBER hana, COUPON c1") == "ERR scanning coupon_spent"
-    expect send_all("east", "SCAN pudding, TOTAL, PAY 220") == "ERR paying duplicate"
-    expect last_line(send("west", "RECEIPT east/1")) == "OK ready total=170 refunded=0 points=1"
-  })
-}
-
 // ## The lowest of four bills
 
 // Totals these products for hana, as the sale east/1.
@@ -897,8 +883,11 @@ test "PAY's other refusals come before not_enough_points" {
     }
 
     expect send("east", "PAY 20").starts_with("OK ready")
-    expect send("east-again", "PAY 19") == "ERR paying not_enough"
-    expect send("east-again", "PAY 20") == "ERR paying duplicate"
+    for yen in [19, 20] {
+      expect send("east-again", "PAY {yen}") == "ERR paying duplicate"
+    }
+
+    expect send("west", "PAY 19") == "ERR paying not_enough"
     expect send("west", "PAY 20") == "ERR paying coupon_spent"
     expect_balance(70)
   })
@@ -1043,20 +1032,98 @@ test "whatever fails, a sale is saved with its redeemed and earned points or not
   })
 }
 
-// README.md's advice on repeating a payment rests on this.
-test "a payment's first try can be why its repeat is short of points, and OPEN then says so" {
+// ## Repeating a payment
+
+fn connect_as_east(client: Str) {
+  expect send(client, "HELLO {token_of("east")}") == "OK ready"
+}
+
+test "once a sale is saved, every other basket with its number is called a duplicate" {
+  with_coupon(() => {
+    for client in ["first", "second", "third", "fourth"] {
+      connect_as_east(client)
+      _ = send_all(client, "OPEN 1, SCAN pudding, MEMBER hana")
+    }
+
+    expect last_line(send_all("first", "COUPON c1, TOTAL")) == "OK paying total=170 points=1"
+    for client in ["second", "third"] {
+      expect last_line(send(client, "TOTAL")) == "OK paying total=220 points=2"
+    }
+
+    expect send("first", "PAY 170") == "OK ready receipt=east/1 change=0"
+    for yen in [170, 99_999] { expect send("second", "PAY {yen}") == "ERR paying duplicate" }
+    for points in ["all", "500"] {
+      expect send("third", "REDEEM {points}") == "ERR paying duplicate"
+    }
+
+    expect send("fourth", "COUPON c1") == "ERR scanning coupon_spent"
+    expect send("fourth", "TOTAL") == "ERR scanning duplicate"
+    expect_balance(1)
+  })
+}
+
+test "only bad_arguments and out_of_turn come before duplicate" {
+  with_server(() => {
+    for client in ["empty", "guest"] { connect_as_east(client) }
+    expect send("empty", "OPEN 1") == "OK scanning"
+    _ = send_all("guest", "OPEN 1, SCAN tuna, TOTAL")
+    expect send_all("east", "OPEN 1, SCAN bag, TOTAL, PAY 3").starts_with("OK ready")
+
+    for (client, request, reply) in [
+      ("empty", "TOTAL", "ERR scanning duplicate"),
+      ("empty", "TOTAL now", "ERR scanning bad_arguments"),
+      ("empty", "REDEEM 0", "ERR scanning out_of_turn"),
+      ("empty", "PAY 3", "ERR scanning out_of_turn"),
+      ("empty", "CANCEL", "OK ready"),
+      ("guest", "REDEEM 0", "ERR paying duplicate"),
+      ("guest", "REDEEM -1", "ERR paying bad_arguments"),
+      ("guest", "PAY -1", "ERR paying bad_arguments"),
+      ("guest", "TOTAL", "ERR paying out_of_turn"),
+      ("guest", "CANCEL", "OK ready"),
+    ] {
+      expect send(client, request) == reply
+    }
+  })
+}
+
+test "a repeat whose coupon went to its own first try is a duplicate at TOTAL" {
+  with_coupon(() => {
+    _ = send_all("east", "OPEN 1, {pudding_with_coupon}")
+    hang_up_while_saving("east", "PAY 170")
+    expect send("east", "RECEIPT east/1") == "ERR ready unknown_receipt"
+    expect send("east", "OPEN 1") == "OK scanning"
+
+    wait(5s)
+    expect send_all("east", "MEMBER hana, COUPON c1") == "ERR scanning coupon_spent"
+    expect send_all("east", "SCAN pudding, TOTAL") == "ERR scanning duplicate"
+    expect last_line(send("west", "RECEIPT east/1")) == "OK ready total=170 refunded=0 points=1"
+  })
+}
+
+test "a repeat whose points went to its own first try is a duplicate at REDEEM and PAY" {
   with_points(() => {
     _ = send_all("east", "OPEN 1, {tuna_for_points}")
     hang_up_while_saving("east", "PAY 0")
     _ = send_all("east", "OPEN 1, MEMBER hana, SCAN tuna, TOTAL")
 
     wait(5s)
-    expect send("east", "REDEEM 150") == "ERR paying not_enough_points"
-    expect send("east", "REDEEM all") == "OK paying redeemed=70 due=80 points=0"
-    expect send("east", "PAY 0") == "ERR paying not_enough"
+    for request in ["REDEEM 150", "REDEEM all", "PAY 0"] {
+      expect send("east", request) == "ERR paying duplicate"
+    }
+
     expect send_all("east", "CANCEL, OPEN 1") == "ERR ready duplicate"
     expect last_line(send("east", "RECEIPT east/1")).ends_with("redeemed=150 restored=0")
     expect_balance(70)
+  })
+}
+
+test "a repeat's PAY waits for a first try that's being saved, even if it's too little" {
+  yen = each(170, 169)
+  with_coupon(() => {
+    _ = send_all("east", "OPEN 1, {pudding_with_coupon}")
+    hang_up_while_saving("east", "PAY 170")
+    expect send_all("east", "OPEN 1, {pudding_with_coupon}, PAY {yen}") == "ERR paying duplicate"
+    expect_balance(1)
   })
 }
 
