@@ -116,6 +116,24 @@ pub fn run(edit stage: Stage, catalog: Catalog, command: Command) -> Reply {
       and result == reply.paid(id, sale, tendered + sale.redeemed - sale.bill.total)
   }
 
+  // **A repeat is never shown a new amount.** A basket gets no total, amount due or verdict on its
+  // tender, other than `duplicate`, unless no sale was found under its number.
+  spec is_answered = (succeeds or fails Refusal) and not fails Refusal.duplicate
+  claim if is_answered and old stage is :scanning(basket) and command is :total {
+    state.State.check_new_sale(_, basket.id) returned _
+  }
+
+  claim if is_answered and old stage is :paying(id, _) and command is :redeem(_) | :pay(_) {
+    state.State.check_new_sale(_, id) returned _
+  }
+
+  // The balance for `REDEEM` comes from that same state, so the first try can't fall in between.
+  claim before state.State.points(saved, _) {
+    if old stage is :paying(id, _) and command is :redeem(_) {
+      state.State.check_new_sale(saved, id) returned _
+    }
+  }
+
   // Neither a payment nor a refund is confirmed until the store has taken it.
   claim if succeeds and command is :pay(_) {
     state.State.record_sale returned _ and saved_state.Database.change returned _

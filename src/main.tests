@@ -1127,6 +1127,50 @@ test "a repeat's PAY waits for a first try that's being saved, even if it's too 
   })
 }
 
+// Hana's dialogue for a pudding, up to its PAY.
+fn any_dialogue() -> List<Text> {
+  coupon = each("", "COUPON c1, ")
+  points = each("", ", REDEEM 150", ", REDEEM all")
+  "OPEN 1, MEMBER hana, {coupon}SCAN pudding, TOTAL{points}".split_text(", ").map(it => "{it}")
+}
+
+fn names_an_amount(request: Str) -> Bool { request.words().first() is "TOTAL" | "REDEEM" | "PAY" }
+
+test "wherever a first try lands in its repeat, the repeat gets the same amounts and then duplicate" {
+  requests = any_dialogue()
+  landing = each(1..=requests.size)
+  with_points(() => {
+    connect_as_east("repeat")
+    first_replies = requests.map(request => send("east", request))
+    for at in 0..landing { expect send("repeat", requests[at]) == first_replies[at] }
+    expect send("east", "PAY 220").starts_with("OK ready")
+
+    for request in requests[landing..] + ["PAY {each(0, 220, 99_999)}"] {
+      reply = send("repeat", request)
+      if not names_an_amount(request) { continue }
+      expect reply == "ERR {if request == "TOTAL" { "scanning" } else { "paying" }} duplicate"
+      break
+    }
+  })
+}
+
+test "when a first try races its repeat, the repeat is shown no new amount" {
+  requests = any_dialogue()
+  with_points(() => {
+    connect_as_east("repeat")
+    first_replies = requests.map(request => send("east", request))
+    expect send("repeat", requests[0]) == "OK scanning"
+
+    race = [("east", "PAY 220"), ("repeat", requests[1..].join("\n")[..])]
+    replies = simulate(only: [], () => tasks.map(race, it => send(it.0, it.1)))
+    expect replies[0].starts_with("OK ready")
+    for line in replies[1].lines() {
+      if line.starts_with("OK paying") { expect first_replies.any(it => last_line(it) == line) }
+      expect not line.ends_with("not_enough_points")
+    }
+  })
+}
+
 // ## Faulty items
 
 test "a faulty item gets its line's net, and the receipt says why after a kill" {
