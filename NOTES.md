@@ -24,6 +24,7 @@ None.
 13. No payment takes points that I don't have, however many registers try at once, and an abandoned
     basket takes none. Only a return can take my balance below zero.
 14. Marking a return as faulty never gets me less from it than leaving it unmarked.
+15. Once my sale is saved, a repeat of it is never shown a new amount to pay.
 
 ## Other rules
 - A sale that was saved before members got the lowest of four bills keeps its bill and refunds. Its
@@ -38,6 +39,7 @@ None.
   faulty and ordinary returns share their numbers.
 - The register's word that an item is faulty is enough. To change the mark, cancel and begin again.
 - A canceled or abandoned sale or return leaves its number free.
+- `PAY` waits for whatever is being saved before it answers, even if it then refuses the tender.
 - `REDEEM all` chooses a number of points when it's sent. `PAY` takes that number, even if the
   balance has grown since.
 

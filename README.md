@@ -110,21 +110,28 @@ with one of these lines:
 | refunding | `REFUND` | Saves the return. `coupons=` lists any that are given back | ready |
 | scanning, paying, returning, refunding | `CANCEL` | Abandons the basket or return | ready |
 
-The register takes and pays out the money itself, and numbers its own sales and returns. If `PAY` or
-`REFUND` gets `BYE` or no reply, connect again and repeat the dialogue with the same number.
-`duplicate` means that the first try was saved, and `RECEIPT` shows it. If another register gets in
-first, `PAY` is refused with `coupon_spent` or `REFUND` with `stale`. Then cancel, and start again.
-If `PAY` is refused with `not_enough_points`, send another `REDEEM`, and pay.
+The register takes and pays out the money itself, and numbers its own sales and returns. If another
+register gets in first, `PAY` is refused with `coupon_spent` or `REFUND` with `stale`. Then cancel,
+and start again. If `PAY` is refused with `not_enough_points`, send another `REDEEM`, and pay.
+
+Once a sale is saved under a basket's number, that basket's `TOTAL`, `REDEEM` and `PAY` get
+`duplicate`, ahead of every refusal but `bad_arguments` and `out_of_turn`. Its stage stays the same.
+
+**To repeat any payment** whose `PAY` got `BYE` or no reply, take no more money, and connect again:
+1. Send the same dialogue with the same number, and go on past a `COUPON` that's refused. If the first
+   try used points, send `REDEEM n` with its `redeemed=`. End with the same `PAY`.
+2. Stop if `OPEN`, `TOTAL`, `REDEEM` or `PAY` gets `duplicate`. The first try was saved, and she has
+   paid. `CANCEL` any open basket, and `RECEIPT` shows the sale.
+3. Stop if one of those shows a new amount, or gets another refusal. The first try hasn't been saved,
+   and something else has changed her coupons, her points or the prices. Settle the sale with her as
+   usual, under the same number.
+
+If `REFUND` gets `BYE` or no reply, repeat its dialogue with the same number too. There `duplicate`
+comes from `RETURN` or `REFUND`.
 
 A first try may still be on its way to disk when the second begins. So `unknown_receipt`, or an
 accepted `OPEN` or `RETURN`, doesn't show that it was lost, and it may be why `COUPON` gets
 `coupon_spent`. Keep the same number until `PAY` or `REFUND` is accepted, or it's called a duplicate.
-
-To repeat a payment with points, send `REDEEM n` with the `redeemed=` of the first try, and the same
-`PAY`. Don't send `REDEEM all`, since the first try may have taken the points by now, and `all` would
-then ask for more money. For the same reason, if that `REDEEM` gets `not_enough_points`, take no more
-money yet. Send `CANCEL`, and `OPEN` the same number. `duplicate` means that the first try was saved.
-Otherwise the points went elsewhere, so go on with that number and choose again.
 
 Names, codes and numbers have 1 to 64 letters, digits, `-` or `_`. A basket holds up to 1,000 items
 and 1,000 coupons, and a price is at most 10,000,000 yen.
@@ -187,8 +194,8 @@ A point is worth one yen. Points are a way to pay, so the bill and its coupons s
 
 - `REDEEM all` is the lesser of the total and the balance, and never below 0. A later `REDEEM`
   replaces an earlier one, and `REDEEM 0` undoes it. Nothing is reserved until `PAY`.
-- `REDEEM`'s refusals, first to last, are `bad_arguments`, `needs_member`, `over_total` and
-  `not_enough_points`. `PAY` checks the balance again, after its other refusals.
+- `REDEEM`'s refusals, first to last, are `bad_arguments`, `duplicate`, `needs_member`, `over_total`
+  and `not_enough_points`. `PAY` checks the balance again, after its other refusals.
 - A return counts points as payment, and gives them back first. `restored=` is those points,
   `refund=` is just the money, and `points=` is the earned points that the member loses.
 - `RECEIPT` ends with `redeemed=` and all that's been `restored=`, and `refunded=` is just the money.
@@ -254,6 +261,9 @@ NOTES.md has the rules that must always hold, and the owner's decisions.
 - `PAY` saves the sale that `TOTAL` showed, with the points that `REDEEM` last showed. It does so
   only for enough money to cover the rest, and gives the right change. `REFUND` gives the yen, points
   and coupons that `TOTAL` quoted. Neither is confirmed until the store has taken it.
+- `TOTAL`, `REDEEM` and `PAY` each look for a sale under the basket's number. Unless there's none,
+  they show no amount, and give no refusal but `duplicate`. `REDEEM` reads the balance at that same
+  moment. That the store shows them every sale that it has saved is only tested.
 - A refused request leaves the stage, and any basket, choice of points or return, as it was.
 - A connection that's signed in as a register stays that register, and never enrolls a member or
   issues a coupon.

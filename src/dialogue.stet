@@ -235,6 +235,8 @@ fn run_scanning(edit basket: Basket, catalog: Catalog, command: Command) -> Step
       Step { reply: reply.coupon(coupon) }
     }
     :total => {
+      // If this is a repeat, its first try may have been saved since `OPEN`, and spent its coupons.
+      state.look_up(saved => saved.check_new_sale(basket.id))
       sale = basket.total(catalog)
       Step { reply: reply.total(sale), next: :paying(basket.id, sale) }
     }
@@ -247,13 +249,23 @@ fn run_paying(id: TransactionId, edit sale: Sale, command: Command) -> Step {
   match command {
     :redeem(wanted) => {
       // This doesn't reserve the points, so `PAY` checks the balance again.
-      member = sale.member else fail Refusal.needs_member
-      sale.redeem(wanted, state.look_up(saved => saved.points(member)))
+      balance = state.look_up(saved => {
+        saved.check_new_sale(id)
+        saved.points(sale.member else fail Refusal.needs_member)
+      })
+
+      sale.redeem(wanted, balance)
       Step { reply: reply.redeemed(sale) }
     }
     :pay(tendered) => {
-      change = sale.change_from(tendered)
-      state.change(saved => saved.record_sale(id, sale))
+      // The tender is judged in the change, which waits for a first try that's still being saved.
+      change = state.change(saved => {
+        saved.check_new_sale(id)
+        yen = sale.change_from(tendered)
+        saved.record_sale(id, sale)
+        yen
+      })
+
       Step { reply: reply.paid(id, sale, change), next: :ready(id.register) }
     }
     :cancel => Step { next: :ready(id.register) }

@@ -1171,6 +1171,20 @@ test "when a first try races its repeat, the repeat is shown no new amount" {
   })
 }
 
+test "a full disk doesn't change how a repeat or a short payment is refused" {
+  with_server(() => {
+    for client in ["repeat", "short"] { connect_as_east(client) }
+    _ = send_all("repeat", "OPEN 1, SCAN bag, TOTAL")
+    _ = send_all("short", "OPEN 2, SCAN bag, TOTAL")
+    expect send_all("east", "OPEN 1, SCAN bag, TOTAL, PAY 3").starts_with("OK ready")
+
+    set_disk_fault(:full)
+    expect send_all("west", "OPEN 1, SCAN bag, TOTAL, PAY 3") == "BYE store_failed"
+    expect send("short", "PAY 2") == "ERR paying not_enough"
+    expect send("repeat", "PAY 2") == "ERR paying duplicate"
+  })
+}
+
 // ## Faulty items
 
 test "a faulty item gets its line's net, and the receipt says why after a kill" {

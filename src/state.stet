@@ -274,6 +274,8 @@ pub fn State.sale(self, id: TransactionId) -> Sale {
 }
 
 pub fn State.check_new_sale(self, id: TransactionId) {
+  claim if @sales.row(id) is none { succeeds } else { fails Refusal.duplicate }
+
   if @sales.has(id) { fail Refusal.duplicate }
 }
 
