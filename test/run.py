@@ -1,11 +1,13 @@
 #!/usr/bin/env python3
 """Runs the built server with the largest basket, with many registers at once, and through a kill.
-It also opens data folders that older builds wrote.
+It also opens data folders that older builds wrote, and runs README.md's commands for backups.
 
 The test runner sets PROGRAM and PORT, and starts this in an empty folder.
 """
 import json
 import os
+import re
+import shutil
 import socket
 import subprocess
 import tarfile
@@ -64,18 +66,23 @@ def token(name):
     return f"secret-token-of-{name}"
 
 
-def start_server(catalog="catalog.json", data="data"):
+def start_server(catalog="catalog.json", data="data", **settings):
     tokens = {
         "REGISTER_TOKENS": ",".join(f"{name}:{token(name)}" for name in REGISTERS),
         "OFFICE_TOKENS": f"office:{token('office')}",
     }
     server = subprocess.Popen(
         [os.environ["PROGRAM"], "--listen", f"127.0.0.1:{PORT}", "--catalog", catalog, "--data", data],
-        env={**os.environ, **tokens},
+        env={**os.environ, **tokens, **settings},
         stdout=subprocess.PIPE,
     )
     assert server.stdout.readline().startswith(b"listening"), "the server didn't start"
     return server
+
+
+def stop(server):
+    server.terminate()
+    assert server.wait(20) == 0, "the server didn't stop cleanly"
 
 
 def fields(line):
@@ -336,10 +343,59 @@ def check_data_after_a_fault():
         server.wait()
 
 
+def readme_command(title, folder, backup="backup.tar.gz"):
+    """Runs the commands under this bold title in README.md, and returns whether they succeeded."""
+    with open(f"{HERE}/../README.md", encoding="utf-8") as file:
+        found = re.search(rf"^\*\*{title}\b.*?\n\n((?:    [^\n]*\n)+)", file.read(), re.M | re.S)
+    assert found, f"README.md has no commands under {title!r}"
+    env = {**os.environ, "BACKUP": backup}
+    return subprocess.run(["sh", "-c", found[1]], cwd=folder, env=env, capture_output=True).returncode == 0
+
+
+TAKE, CHECK, RESTORE = "Take a backup", "Check that it's whole", "Restore it"
+
+
+def check_backup():
+    os.mkdir("shop")
+    shop = (f"{HERE}/../catalog.json", "shop/data")
+    receipts = [f"RECEIPT {REGISTERS[0]}/{number}" for number in range(51)]
+    server = start_server(*shop)
+    try:
+        Client("office").ok("ENROLL hana", "ISSUE c1 hana dessert-coupon")
+        register = Client(REGISTERS[0])
+        register.ok("OPEN 0", "MEMBER hana", "COUPON c1", "SCAN pudding", "TOTAL", "PAY 170")
+        for number in range(1, 50):
+            register.ok(f"OPEN {number}", *["SCAN bag"] * number, "TOTAL", "PAY 1000")
+        saved = [register.send(receipt) for receipt in receipts[:50]]
+        stop(server)
+        assert readme_command(TAKE, "shop") and readme_command(CHECK, "shop")
+
+        server = start_server(*shop, DATA_THERE="1")
+        Client(REGISTERS[0]).ok("OPEN 50", "SCAN tuna", "TOTAL", "PAY 150")
+        stop(server)
+        shutil.rmtree("shop/data")
+        assert readme_command(RESTORE, "shop")
+
+        server = start_server(*shop, DATA_THERE="1")
+        register = Client(REGISTERS[0])
+        assert [register.send(receipt) for receipt in receipts] == [*saved, ["ERR ready unknown_receipt"]]
+        assert register.ok("OPEN 50", "MEMBER hana") == {"balance": "1"}
+        assert register.send("COUPON c1") == ["ERR scanning coupon_spent"]
+        register.ok("SCAN tuna", "TOTAL", "PAY 150")
+    finally:
+        server.kill()
+        server.wait()
+
+    shutil.copy("shop/backup.tar.gz", "shop/cut.tar.gz")
+    os.truncate("shop/cut.tar.gz", os.path.getsize("shop/cut.tar.gz") // 2)
+    assert not readme_command(CHECK, "shop", "cut.tar.gz")
+
+
 def main():
     check_older_data()
     check_data_before_faulty_returns()
     check_data_after_a_fault()
+    check_backup()
     write_catalog()
     server = start_server()
     try:
@@ -359,8 +415,7 @@ def main():
         assert Client("office").ok("POINTS hana")["balance"] == str((MAX_PRICE - COUPON_OFF) // 100)
         assert Client("office").ok("POINTS mei")["balance"] == "10000"
 
-        server.terminate()
-        assert server.wait(20) == 0, "the server didn't stop cleanly"
+        stop(server)
     finally:
         server.kill()
 
