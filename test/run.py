@@ -4,15 +4,20 @@ It also opens data folders that older builds wrote, and runs README.md's command
 
 The test runner sets PROGRAM and PORT, and starts this in an empty folder.
 """
+import gzip
+import hashlib
 import json
 import os
+import random
 import re
 import shutil
 import socket
 import subprocess
 import tarfile
 import time
+import zlib
 from concurrent.futures import ThreadPoolExecutor
+from pathlib import Path
 
 HERE = os.path.dirname(os.path.abspath(__file__))
 PORT = int(os.environ["PORT"])
@@ -257,6 +262,12 @@ def race_for_a_coupon():
     assert replies.count("ERR paying coupon_spent") == len(registers) - 1
 
 
+def check_balances():
+    office = Client("office")
+    assert office.ok("POINTS hana")["balance"] == str((MAX_PRICE - COUPON_OFF) // 100)
+    assert office.ok("POINTS mei")["balance"] == "10000"
+
+
 def check_older_data():
     """The last build without REDEEM saved this folder, which is here without its two `room` files.
 
@@ -391,11 +402,70 @@ def check_backup():
     assert not readme_command(CHECK, "shop", "cut.tar.gz")
 
 
+def hashes(folder):
+    files = (path for path in Path(folder).rglob("*") if path.is_file())
+    return {path.relative_to(folder): hashlib.sha256(path.read_bytes()).digest() for path in files}
+
+
+def unzip(contents):
+    try:
+        return gzip.decompress(contents)
+    except (EOFError, OSError, zlib.error):
+        return None
+
+
+def check_damaged_backups():
+    """A backup that's cut or has a flipped bit fails the check, and can't replace a data folder."""
+    whole = Path("shop/backup.tar.gz").read_bytes()
+    draw = random.Random(1)
+    cuts = [0, 1, 10, *draw.sample(range(len(whole)), 10), *range(len(whole) - 9, len(whole))]
+    copies = {f"cut to {size}": whole[:size] for size in cuts}
+
+    # A few of gzip's bits can be flipped with no change to what's unpacked, and that's no damage.
+    unpacked = unzip(whole)
+    for at in [*draw.sample(range(len(whole)), 10), len(whole) - 8, len(whole) - 1]:
+        flipped = whole[:at] + bytes([whole[at] ^ 1]) + whole[at + 1 :]
+        if unzip(flipped) != unpacked:
+            copies[f"flipped at {at}"] = flipped
+
+    before = hashes("shop/data")
+    for damage, contents in copies.items():
+        Path("shop/damaged.tar.gz").write_bytes(contents)
+        assert not readme_command(CHECK, "shop", "damaged.tar.gz"), f"a backup {damage} passed"
+        assert not readme_command(RESTORE, "shop", "damaged.tar.gz"), f"a backup {damage} was restored"
+    assert hashes("shop/data") == before
+
+
+def check_failed_backup():
+    """With no folder to copy, the earlier backup of that name is left as it was."""
+    os.mkdir("nothing")
+    shutil.copy("shop/backup.tar.gz", "nothing")
+    assert not readme_command(TAKE, "nothing")
+    assert Path("nothing/backup.tar.gz").read_bytes() == Path("shop/backup.tar.gz").read_bytes()
+
+
+def check_largest_backup():
+    """A restore over a damaged folder brings back every byte, and keeps that folder aside."""
+    whole = hashes("data")
+    assert readme_command(TAKE, ".") and readme_command(CHECK, ".")
+    assert os.stat("backup.tar.gz").st_mode & 0o077 == 0, "other users can read the backup"
+
+    for name in whole:
+        os.truncate(f"data/{name}", os.path.getsize(f"data/{name}") // 2)
+    Path("data/store/newer").write_text("This came after the backup.")
+    damaged = hashes("data")
+    assert readme_command(RESTORE, ".")
+    assert hashes("data") == whole
+    assert [hashes(folder) for folder in Path().glob("data-*")] == [damaged]
+
+
 def main():
     check_older_data()
     check_data_before_faulty_returns()
     check_data_after_a_fault()
     check_backup()
+    check_damaged_backups()
+    check_failed_backup()
     write_catalog()
     server = start_server()
     try:
@@ -412,9 +482,12 @@ def main():
         server.kill()
         server.wait()
         server = start_server()
-        assert Client("office").ok("POINTS hana")["balance"] == str((MAX_PRICE - COUPON_OFF) // 100)
-        assert Client("office").ok("POINTS mei")["balance"] == "10000"
+        check_balances()
+        stop(server)
 
+        check_largest_backup()
+        server = start_server(DATA_THERE="1")
+        check_balances()
         stop(server)
     finally:
         server.kill()
