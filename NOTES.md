@@ -71,4 +71,6 @@ None.
 - A member gets the same refund whatever her balance, which may then go below zero. She can still
   shop with money, and what she earns pays it off.
 - Prices include consumption tax, and the register breaks it out from each line's net.
+- A backup needs the server to be stopped. The server needn't detect that a damaged folder has lost
+  sales.
 - No audit of a data folder is wanted, and it's enough that the run-time check on points is tested.

@@ -81,6 +81,41 @@ Next time, she pays for part of a rice ball with her 5 points.
     > PAY 200
     OK ready receipt=shibuya-1/1003 change=55 redeemed=5
 
+## Backups
+**A damaged data folder may open with sales missing,** and with no warning, as when a file was cut
+short by an unfinished copy. Damage can also make a receipt unreadable, with `BYE store_failed`, and
+then stop all saving. Only a backup cures either, so take one regularly.
+
+Run these commands beside the folder `data`, with `BACKUP` set to the backup's file, as in
+`BACKUP=checkout-2027-01-07.tar.gz`. They use GNU tar. Each has worked only if it prints its last word.
+
+**Take a backup** with the server stopped. Send it SIGTERM, and wait for it to exit. The second `tar`
+compares the backup with the folder.
+
+    (umask 077 && tar -czf "$BACKUP.part" -C data .) && tar -dzf "$BACKUP.part" -C data &&
+      sync "$BACKUP.part" && mv "$BACKUP.part" "$BACKUP" && echo taken
+
+Then start the server again, and copy the backup to another machine. The server doesn't know of these
+backups, so its log still warns that there are none.
+
+**Check that it's whole,** and check each copy too. This finds a backup that's cut short or altered.
+It can't find damage that the folder already had, so give each backup a new name, and keep older ones.
+
+    gzip -t "$BACKUP" && tar -tzf "$BACKUP" > /dev/null && echo whole
+
+**Restore it** with the server stopped, and then start the server with `DATA_THERE=1`. Any `data` that's
+there is kept as `data-` and the time. Never unpack a backup into a folder that has data.
+
+    gzip -t "$BACKUP" &&
+      new=$(mktemp -d restoring-XXXXXX) && tar -xzf "$BACKUP" -C "$new" && sync -f "$new" &&
+      { test ! -e data || mv data "data-$(date +%F-%H%M%S)"; } &&
+      mv "$new" data && echo restored
+
+**A restore loses everything that was saved after the backup:** sales, returns, new members and new
+coupons. Those sales' receipts are unknown, and their numbers are free again. Balances go back to what
+they were, coupons and points that were spent since can be spent again, and items that were refunded
+since can be refunded again.
+
 ## The protocol
 A request is one line of words. A reply may begin with `BUNDLE`, `LINE` and `REFUND` rows, and ends
 with one of these lines:
@@ -314,6 +349,7 @@ NOTES.md has the rules that must always hold, and the owner's decisions.
   before faulty returns, and from before the rules on the returns that follow one.
 - Simulations cover races between registers, and that confirmed payments and refunds survive crashes
   and disk faults.
+- test/run.py runs this page's commands for backups, on whole, cut and altered ones.
 - test/run.py runs the built server with the largest baskets, 50 registers at once and a kill. It
   also checks that, with its catalog, a full basket totals in under a second, even with 1,000 used
   or spare coupons, and that a faulty return of one does too, as does a return after that.
