@@ -231,6 +231,16 @@ test "a payment gives change, and its receipt survives a power failure" {
   })
 }
 
+test "a barcode isn't taken as money, and the most change is 10,000 yen" {
+  with_server(() => {
+    expect last_line(send_all("east", "OPEN 1, SCAN tuna, TOTAL")) == "OK paying total=150 points=0"
+    for yen in [4901234567894, 10151] { expect send("east", "PAY {yen}") == "ERR paying too_much" }
+
+    expect send("west", "RECEIPT east/1") == "ERR ready unknown_receipt"
+    expect send("east", "PAY 10150") == "OK ready receipt=east/1 change=10000"
+  })
+}
+
 test "a register's number is used up by a payment, and by nothing else" {
   with_server(() => {
     expect send_all("east", "OPEN 1, SCAN tuna, TOTAL, CANCEL") == "OK ready"
@@ -813,6 +823,15 @@ test "points can pay for a whole sale, which survives a kill" {
   })
 }
 
+test "the limit on change counts from what's due after points" {
+  with_points(() => {
+    expect send_all("east", "OPEN 1, MEMBER hana, SCAN tuna, TOTAL, REDEEM 100, PAY 10051")
+      == "ERR paying too_much"
+    expect_balance(220)
+    expect send("east", "PAY 10050") == "OK ready receipt=east/1 change=10000 redeemed=100"
+  })
+}
+
 test "a refused REDEEM leaves the earlier choice standing" {
   with_points(() => {
     expect send_all("east", "OPEN 1, MEMBER hana, SCAN pudding, SCAN pudding, REDEEM 5")
@@ -883,11 +902,12 @@ test "PAY's other refusals come before not_enough_points" {
     }
 
     expect send("east", "PAY 20").starts_with("OK ready")
-    for yen in [19, 20] {
+    for yen in [19, 20, 10_021] {
       expect send("east-again", "PAY {yen}") == "ERR paying duplicate"
     }
 
     expect send("west", "PAY 19") == "ERR paying not_enough"
+    expect send("west", "PAY 10021") == "ERR paying too_much"
     expect send("west", "PAY 20") == "ERR paying coupon_spent"
     expect_balance(70)
   })
