@@ -116,6 +116,12 @@ pub fn run(edit stage: Stage, catalog: Catalog, command: Command) -> Reply {
       and result == reply.paid(id, sale, tendered + sale.redeemed - sale.bill.total)
   }
 
+  // **No payment gives more than 10,000 yen in change.** One that would isn't saved either.
+  claim before reply.paid(_, _, change) { change <= 10_000 }
+  claim before state.State.record_sale(_, _, sale) {
+    command is :pay(tendered) and tendered + sale.redeemed - sale.bill.total <= 10_000
+  }
+
   // **A repeat is never shown a new amount.** A basket gets no total, amount due or verdict on its
   // tender, other than `duplicate`, unless no sale was found under its number.
   spec is_answered = (succeeds or fails Refusal) and not fails Refusal.duplicate
