@@ -25,6 +25,7 @@ None.
     basket takes none. Only a return can take my balance below zero.
 14. Marking a return as faulty never gets me less from it than leaving it unmarked.
 15. Once my sale is saved, a repeat of it is never shown a new amount to pay.
+16. No payment gives more than 10,000 yen in change.
 
 ## Other rules
 - A sale that was saved before members got the lowest of four bills keeps its bill and refunds. Its

@@ -149,6 +149,9 @@ The register takes and pays out the money itself, and numbers its own sales and 
 register gets in first, `PAY` is refused with `coupon_spent` or `REFUND` with `stale`. Then cancel,
 and start again. If `PAY` is refused with `not_enough_points`, send another `REDEEM`, and pay.
 
+`PAY` gets `not_enough` if it's less than what's due, and `too_much` if its change would be over 10,000
+yen, the largest banknote. Both come before `coupon_spent`.
+
 Once a sale is saved under a basket's number, that basket's `TOTAL`, `REDEEM` and `PAY` get
 `duplicate`, ahead of every refusal but `bad_arguments` and `out_of_turn`. Its stage stays the same.
 
@@ -294,8 +297,9 @@ NOTES.md has the rules that must always hold, and the owner's decisions.
   points are chosen or refused as described above. That these are the register's request and the
   member's own balance, and that a guest gets `needs_member`, are only tested.
 - `PAY` saves the sale that `TOTAL` showed, with the points that `REDEEM` last showed. It does so
-  only for enough money to cover the rest, and gives the right change. `REFUND` gives the yen, points
-  and coupons that `TOTAL` quoted. Neither is confirmed until the store has taken it.
+  only for enough money to cover the rest, and gives the right change, which is never over 10,000
+  yen. `REFUND` gives the yen, points and coupons that `TOTAL` quoted. Neither is confirmed until the
+  store has taken it.
 - `TOTAL`, `REDEEM` and `PAY` each look for a sale under the basket's number. Unless there's none,
   they show no amount, and give no refusal but `duplicate`. `REDEEM` reads the balance at that same
   moment. That the store shows them every sale that it has saved is only tested.

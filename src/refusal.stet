@@ -7,8 +7,9 @@ pub type Refusal =
   | basket_full
   | not_scanned  // There's no such item to void.
   | nothing_scanned
-  | not_enough         // The payment is less than what's due.
-  | over_total         // That's more points than the total.
+  | not_enough  // The payment is less than what's due.
+  | too_much  // The change would be over 10,000 yen, as when a barcode is sent as the payment.
+  | over_total  // That's more points than the total.
   | not_enough_points  // The member's balance doesn't cover the points, or no longer does.
   | unknown_receipt
   | unknown_member

@@ -6,6 +6,8 @@ import ./offers { Count, Item, Yen }
 import ./pricing { Bill, Deal }
 import ./refusal { Refusal }
 
+const max_change = 10_000  // The largest banknote.
+
 // Why a return's items came back.
 pub type Reason = ordinary | faulty
 
@@ -119,7 +121,9 @@ pub fn Sale.due(self) -> Yen { @bill.total - @redeemed }
 
 pub fn Sale.change_from(self, tendered: Yen) -> Yen {
   if tendered < @due() { fail Refusal.not_enough }
-  tendered - @due()
+  change = tendered - @due()
+  if change > max_change { fail Refusal.too_much }
+  change
 }
 
 pub fn Sale.refunded(self) -> Yen { @refunds.sum(refund => refund.yen) }

@@ -257,7 +257,7 @@ def race_for_a_coupon():
     for register in registers:
         register.ok("OPEN race", "MEMBER hana", f"COUPON {CODES[0]}", f"SCAN {SKUS[0]}", "TOTAL")
     with ThreadPoolExecutor(len(registers)) as pool:
-        replies = list(pool.map(lambda register: register.send(f"PAY {MAX_PRICE}")[-1], registers))
+        replies = list(pool.map(lambda register: register.send(f"PAY {MAX_PRICE - COUPON_OFF}")[-1], registers))
     assert sum(reply.startswith("OK") for reply in replies) == 1
     assert replies.count("ERR paying coupon_spent") == len(registers) - 1
 
