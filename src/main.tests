@@ -74,8 +74,8 @@ fn last_line(reply: Str) -> Text { reply.lines().last() else "" }
 
 test "nothing is run for a client that hasn't signed in" {
   with_server(() => {
-    for first_line in ["ENROLL hana", "HELLO", "HELLO secret-token-of-nobody"] {
-      reply = write_bytes(first_line, "{first_line}\nENROLL hana\n", 1s)
+    for first_line in ["ENROLL hana", "HELLO", "HELLO secret-token-of-nobody", "", " \t"] {
+      reply = write_bytes("sends {first_line}", "{first_line}\nENROLL hana\n", 1s)
       expect reply.bytes() == "BYE not_signed_in\n"
       expect reply.is_closed()
     }
@@ -136,6 +136,18 @@ test "a line that isn't a command closes the connection, and the lines after it 
     reconnect("office")
     expect send("office", "ENROLL hana") == "OK office"
     expect send("office", "ENROLL {"x".repeat(2_000)}") == "BYE line_too_long"
+  })
+}
+
+test "a spare line ending doesn't drop the basket" {
+  with_server(() => {
+    _ = send_all("east", "OPEN 5, SCAN tuna")
+    for blank in ["", "\r", "  \t"] { expect send("east", blank) == "" }
+
+    expect send("east", "TOTAL") == """
+      LINE tuna price=150 discount=0 net=150
+      OK paying total=150 points=0
+      """
   })
 }
 
