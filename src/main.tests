@@ -151,8 +151,46 @@ test "a spare line ending doesn't drop the basket" {
   })
 }
 
+data BlankLine { tabs: List<Bool>, has_cr: Bool }
+
+fn BlankLine.text(self) -> Text {
+  blanks = @tabs.map(is_tab => if is_tab { "\t" } else { " " }).join("")
+  if @has_cr { "{blanks}\r\n" } else { "{blanks}\n" }
+}
+
+test "blank lines change no reply, at any stage" (blanks: List<BlankLine>) {
+  spare = blanks.map(blank => blank.text()).join("")
+  with_server(() => {
+    for (client, request, reply) in [
+      ("office", "ENROLL hana", "OK office"),
+      ("east", "OPEN 1", "OK scanning"),
+      ("east", "SCAN bag", "OK scanning price=3 name=レジ袋"),
+      ("east", "TOTAL", "LINE bag price=3 discount=0 net=3\nOK paying total=3 points=0"),
+      ("east", "PAY 3", "OK ready receipt=east/1 change=0"),
+      ("east", "RETURN 2 east/1", "OK returning"),
+      ("east", "SCAN bag", "OK returning price=3"),
+      ("east", "TOTAL", "OK refunding kept=0 refund=3 points=0"),
+      ("east", "REFUND", "OK ready refund=3 points=0"),
+    ] {
+      expect write_bytes(client, "{spare}{request}\n{spare}", 1s).bytes() == "{reply}\n"
+    }
+  })
+}
+
+test "a line with anything but spaces and tabs isn't blank, and nor is one that's too long" {
+  (line, goodbye) = each(
+    ("\u{c}", "unknown_command"),
+    ("\r\r", "unknown_command"),
+    ("\u{3000}", "unknown_command"),
+    (" \t.", "unknown_command"),
+    (" ".repeat(1_025), "line_too_long"),
+  )
+  with_server(() => expect send("east", line) == "BYE {goodbye}")
+}
+
 test "a shutdown doesn't wait for an idle client" {
   with_server(() => {
+    expect send("east", "") == ""
     since = checkpoint()
     send_sigterm()
     expect since.exit_codes() == [0]
