@@ -124,6 +124,8 @@ with one of these lines:
 - `BYE reason`. The connection is closing, as it does after a wrong token, an unknown command or 15
   silent minutes. Any open basket or return is abandoned.
 
+After sign-in, a line that's empty, or has only spaces and tabs, is skipped with no reply.
+
 | Stage | Request | What it does | Next stage |
 |-|-|-|-|
 | | `HELLO token` | Signs in | ready or office |

@@ -28,6 +28,8 @@ pub fn parse_hello(line: [u8]) -> Text? {
   text.trim().trim_prefix("HELLO").trim_start()
 }
 
+pub fn is_blank(line: [u8]) -> Bool { line.all(c => c is ' ' | '\t') }
+
 // Returns none if the line doesn't begin with a command's word.
 pub fn parse(line: [u8]) -> Command? {
   match line.utf8_lossy().words().list() {

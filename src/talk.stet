@@ -43,7 +43,10 @@ fn converse(edit connection: listener.Connection, access: Access, catalog: Catal
     // This holds because a connection keeps one catalog. A reload would have to see to its basket.
     invariant stage.is_from(catalog)
 
-    reply = respond(edit stage, catalog, next_line(edit connection, max_line_size))
+    line = next_line(edit connection, max_line_size)
+    if protocol.is_blank(line) { continue }
+
+    reply = respond(edit stage, catalog, line)
     connection.send("{reply}\n")
   }
 }
