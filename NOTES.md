@@ -40,8 +40,8 @@ None.
   faulty and ordinary returns share their numbers.
 - The register's word that an item is faulty is enough. To change the mark, cancel and begin again.
 - A canceled or abandoned sale or return leaves its number free.
-- A blank line ends a silence like any other, so the 15 minutes start again. Like any line over 1,024
-  bytes, a longer one gets `BYE line_too_long`.
+- A blank line ends a silence like any other, so the 15 minutes start again. A line over 1,024 bytes
+  gets `BYE line_too_long`, even if it's blank.
 - `PAY` waits for whatever is being saved before it answers, even if it then refuses the tender.
 - `REDEEM all` chooses a number of points when it's sent. `PAY` takes that number, even if the
   balance has grown since.

@@ -160,8 +160,8 @@ Once a sale is saved under a basket's number, that basket's `TOTAL`, `REDEEM` an
 **To repeat any payment** whose `PAY` got `BYE` or no reply, take no more money, and connect again:
 1. Send the same dialogue with the same number, and go on past a `COUPON` that's refused. If the first
    try used points, send `REDEEM n` with its `redeemed=`. End with the same `PAY`.
-2. Stop if `OPEN`, `TOTAL`, `REDEEM` or `PAY` gets `duplicate`. The first try was saved, and she has
-   paid. `CANCEL` any open basket, and `RECEIPT` shows the sale.
+2. Stop if `OPEN`, `TOTAL`, `REDEEM` or `PAY` gets `duplicate`. The first try was saved, so the customer
+   has paid. `CANCEL` any open basket, and `RECEIPT` shows the sale.
 3. Stop if one of those shows a new amount, or gets another refusal. The first try hasn't been saved,
    and something else has changed her coupons, her points or the prices. Settle the sale with her as
    usual, under the same number.
@@ -302,9 +302,9 @@ NOTES.md has the rules that must always hold, and the owner's decisions.
   only for enough money to cover the rest, and gives the right change, which is never over 10,000
   yen. `REFUND` gives the yen, points and coupons that `TOTAL` quoted. Neither is confirmed until the
   store has taken it.
-- `TOTAL`, `REDEEM` and `PAY` each look for a sale under the basket's number. Unless there's none,
-  they show no amount, and give no refusal but `duplicate`. `REDEEM` reads the balance at that same
-  moment. That the store shows them every sale that it has saved is only tested.
+- A basket's `TOTAL`, `REDEEM` and `PAY`, when they're in turn, show no amount and give no refusal but
+  `duplicate`, unless they've just found no sale under its number. `REDEEM` reads the balance at that
+  same moment. That the store shows them every sale that it has saved is only tested.
 - A refused request leaves the stage, and any basket, choice of points or return, as it was.
 - A connection that's signed in as a register stays that register, and never enrolls a member or
   issues a coupon.
@@ -324,7 +324,8 @@ NOTES.md has the rules that must always hold, and the owner's decisions.
 
 ### Where the proofs stop
 - They're about parsed commands, and about the bills and refunds that replies are made from. Reading
-  a line, writing a reply's text, signing in and reading the catalog's JSON are only tested.
+  a line, skipping a blank one, writing a reply's text, signing in and reading the catalog's JSON are
+  only tested.
 - It's only tested that a command acts on the product, card, coupon, number or receipt that it
   names, and that the word `faulty` marks the return.
 - A server that refused every request would keep many of these rules. The exact grounds for refusal
