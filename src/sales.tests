@@ -169,6 +169,7 @@ test "a faulty item can't come back unless it was bought" {
 }
 
 type Food = Int where 0 <= it < 7
+type Visits = List<(Food, Reason)> where it.size <= 16  // Each one reprices the whole basket.
 
 fn foods(chosen: [Food]) -> Text {
   skus = ["salmon", "tuna", "plum", "green-tea", "barley-tea", "pudding", "daifuku"]
@@ -178,7 +179,7 @@ fn foods(chosen: [Food]) -> Text {
 // No offer takes a bag, and no dessert lowers the price of the rest.
 test "whatever a fault gave, a bag still gets its price, and a coupon comes back with the desserts" (
   faulty: List<Food>,
-  later: List<(Food, Reason)>,
+  later: Visits,
   kept: List<Food>,
 ) {
   spoiled = "salmon {foods(faulty)}"
