@@ -373,6 +373,8 @@ pub fn Sale.take_back(
   prove @refunds.first_items(old @refunds.size) == old @refunds
     and @refunds[old @refunds.size..] == [refund]
   prove @deals == (old @deals).filter(deal => deal.coupon is not some(code) or @holds(code))
+  prove @deals == deals_with(old @deals, @coupons())
+  prove is_part_of(@kept, old @kept)
   Repricing { kept: bill, refund }
 }
 
