@@ -107,6 +107,19 @@ test "a register signs in with a passphrase, or with a token that's longer than 
   })
 }
 
+test "two tokens with one register's name share its numbers" {
+  with_coupon(() => {
+    send_sigterm()
+    start(["REGISTER_TOKENS=east:{token_of("first")},east:{token_of("second")}"])
+    for client in ["first", "second"] { connect(client) }
+
+    expect send_all("first", "OPEN 1, SCAN bag, TOTAL, PAY 3") == "OK ready receipt=east/1 change=0"
+    expect send("second", "OPEN 1") == "ERR ready duplicate"
+    expect send_all("second", "OPEN 2, SCAN bag, TOTAL, PAY 3")
+      == "OK ready receipt=east/2 change=0"
+  })
+}
+
 type PaddingSize = Int where 0 <= it <= 20_000  // The largest are refused at startup.
 
 test "any token that the server starts with signs in, and only in full" (
@@ -136,6 +149,24 @@ test "a line that isn't a command closes the connection, and the lines after it 
     reconnect("office")
     expect send("office", "ENROLL hana") == "OK office"
     expect send("office", "ENROLL {"x".repeat(2_000)}") == "BYE line_too_long"
+  })
+}
+
+test "an open basket or return takes only its own commands, and nobody signs in twice" {
+  with_sale(() => {
+    expect send("east", "OPEN 2") == "OK scanning"
+    for request in ["POINTS hana", "RECEIPT east/1"] {
+      expect send("east", request) == "ERR scanning out_of_turn"
+    }
+
+    expect send_all("east", "CANCEL, RETURN 2 east/1") == "OK returning"
+    for request in ["MEMBER hana", "COUPON c1"] {
+      expect send("east", request) == "ERR returning out_of_turn"
+    }
+
+    for client in clients {
+      expect send(client, "HELLO {token_of(client)}") == "BYE unknown_command"
+    }
   })
 }
 
@@ -195,6 +226,21 @@ test "a shutdown doesn't wait for an idle client" {
     send_sigterm()
     expect since.exit_codes() == [0]
     expect checkpoint().at - since.at < 1000
+  })
+}
+
+test "a shutdown abandons a total, and leaves its number, coupon and points as they were" {
+  with_coupon(() => {
+    _ = send_all("east", "OPEN 1, {pudding_with_coupon}")
+    since = checkpoint()
+    send_sigterm()
+    expect write_bytes("east", "", 1s).bytes() == "BYE shutting_down\n"
+    expect since.exit_codes() == [0]
+
+    start([])
+    reconnect("east")
+    expect send_all("east", "OPEN 1, MEMBER hana") == "OK scanning balance=0"
+    expect send("east", "COUPON c1") == "OK scanning offer=dessert-coupon"
   })
 }
 
@@ -604,6 +650,21 @@ test "a return takes only what's still kept, and does nothing until it's refunde
     expect send_all("west", "RETURN 7 east/1, SCAN tuna, TOTAL, REFUND").starts_with("OK ready")
     expect send("west", "RETURN 7 east/1") == "ERR ready duplicate"
     expect send_all("west", "RETURN 8 east/1, SCAN tuna") == "ERR returning not_returnable"
+  })
+}
+
+test "a return's number only has to be new for its receipt" {
+  with_coupon(() => {
+    for (number, sku, yen) in [(1, "tuna", 150), (2, "plum", 130)] {
+      expect send_all("east", "OPEN {number}, SCAN {sku}, TOTAL, PAY {yen}")
+        == "OK ready receipt=east/{number} change=0"
+    }
+
+    expect send_all("east", "RETURN 1 east/1, SCAN tuna, TOTAL, REFUND")
+      == "OK ready refund=150 points=0"
+    expect send_all("east", "RETURN 1 east/2, SCAN plum, TOTAL, REFUND")
+      == "OK ready refund=130 points=0"
+    expect send("east", "RETURN 1 east/2") == "ERR ready duplicate"
   })
 }
 
@@ -1335,6 +1396,18 @@ test "a faulty item gets an ordinary refund if that's more, and the next gets on
   })
 }
 
+test "a faulty item gets its line and its coupon, though an earlier refund had the coupon's saving" {
+  with_coupon(() => {
+    _ = total_for_hana("pudding daifuku salmon", ["c1"])
+    expect send("east", "PAY 510") == "OK ready receipt=east/1 change=0"
+    expect_return("2 east/1", "pudding", kept: 290, refund: "refund=220 points=-3")
+
+    refund = "refund=160 points=-1 coupons=c1"
+    expect_return("3 east/1 faulty", "daifuku", kept: 180, refund: refund)
+    expect_balance(1)
+  })
+}
+
 test "a faulty return adds up its lines, and gives back the coupons that an ordinary one would" {
   with_sale(() => {
     refund = "refund=286 points=-3 coupons=c1"
@@ -1430,6 +1503,20 @@ test "after a faulty return, an ordinary one gets no more than it takes off the 
   })
 }
 
+test "after a faulty return, an ordinary one gets only what it takes off the price, in points too" {
+  with_points(() => {
+    bill = total_for_hana("salmon salmon salmon barley-tea")
+    expect last_line(bill) == "OK paying total=460 points=4"
+    expect send_all("east", "REDEEM 200, PAY 260")
+      == "OK ready receipt=east/1 change=0 redeemed=200"
+    expect_balance(22)
+
+    expect_return("2 east/1 faulty", "salmon", kept: 390, refund: "refund=0 points=0 restored=117")
+    expect_return("3 east/1", "barley-tea", kept: 360, refund: "refund=0 points=0 restored=30")
+    expect_balance(169)
+  })
+}
+
 test "a pudding and a faulty tea get their lines' nets in either order" {
   is_ordinary_first = each(true, false)
   with_sale(() => {
@@ -1460,6 +1547,23 @@ test "a return uses the prices, offers and points rate of the sale, whatever the
     expect send_all("east", "RETURN 2 east/1, SCAN salmon, TOTAL, REFUND")
       == "OK ready refund=100 points=-1"
     expect send_all("east", "OPEN 3, MEMBER hana, COUPON c2") == "ERR scanning unknown_offer"
+  })
+}
+
+test "a coupon whose offer has gone still counts in its sale's returns, and works once it's back" {
+  with_coupon(() => {
+    _ = total_for_hana("pudding daifuku", ["c1"])
+    expect send("east", "PAY 330") == "OK ready receipt=east/1 change=0"
+    restart_with_catalog(samples.catalog_json.replace("dessert-coupon", "new-coupon"))
+    reconnect("west")
+
+    expect_return("2 east/1", "pudding", kept: 110, refund: "refund=220 points=-2")
+    expect_return("3 east/1", "daifuku", kept: 0, refund: "refund=110 points=-1 coupons=c1")
+    expect send_all("west", "OPEN 4, MEMBER hana, COUPON c1") == "ERR scanning unknown_offer"
+
+    restart_with_catalog(samples.catalog_json)
+    reconnect("west")
+    expect not is_coupon_spent()
   })
 }
 

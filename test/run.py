@@ -71,16 +71,21 @@ def token(name):
     return f"secret-token-of-{name}"
 
 
-def start_server(catalog="catalog.json", data="data", **settings):
+def launch(catalog, data, stderr=None, **settings):
     tokens = {
         "REGISTER_TOKENS": ",".join(f"{name}:{token(name)}" for name in REGISTERS),
         "OFFICE_TOKENS": f"office:{token('office')}",
     }
-    server = subprocess.Popen(
+    return subprocess.Popen(
         [os.environ["PROGRAM"], "--listen", f"127.0.0.1:{PORT}", "--catalog", catalog, "--data", data],
         env={**os.environ, **tokens, **settings},
         stdout=subprocess.PIPE,
+        stderr=stderr,
     )
+
+
+def start_server(catalog="catalog.json", data="data", **settings):
+    server = launch(catalog, data, **settings)
     assert server.stdout.readline().startswith(b"listening"), "the server didn't start"
     return server
 
@@ -444,6 +449,17 @@ def check_failed_backup():
     assert Path("nothing/backup.tar.gz").read_bytes() == Path("shop/backup.tar.gz").read_bytes()
 
 
+def check_missing_folder():
+    """With DATA_THERE=1, the server doesn't start afresh when its folder isn't there."""
+    server = launch(f"{HERE}/../catalog.json", "missing", stderr=subprocess.PIPE, DATA_THERE="1")
+    try:
+        _, complaint = server.communicate(timeout=20)
+    finally:
+        server.kill()
+    assert server.returncode == 2 and b"DATA_THERE" in complaint
+    assert not os.path.exists("missing")
+
+
 def check_largest_backup():
     """A restore over a damaged folder brings back every byte, and keeps that folder aside."""
     whole = hashes("data")
@@ -466,6 +482,7 @@ def main():
     check_backup()
     check_damaged_backups()
     check_failed_backup()
+    check_missing_folder()
     write_catalog()
     server = start_server()
     try:
