@@ -1,4 +1,6 @@
 // One sale, from its total through all of its returns. Other modules can't write its fields.
+part sales_terms, proofs/sales
+
 import server/store
 import ./lowest { Mix }
 import ./names { Card, Code, Sku, TransactionId }
@@ -400,26 +402,6 @@ fn Sale.return_value(self, returned: [Sku], reason: Reason, kept_price: Yen, cov
   }
 }
 
-// Nothing calls this. It's the proof that **marking a return as faulty never gets less from it:**
-// as much money, as many points restored and the same coupons. Any more earned points that it loses
-// are worth no more than the extra money.
-pub fn faulty_never_gets_less(sale: Sale, id: TransactionId, returned: [Sku]) -> ProofOnly<Bool> {
-  claim if succeeds { result }
-
-  var unmarked = copy sale, marked = copy sale
-  ordinary = unmarked.take_back(id, returned, :ordinary)
-  faulty = marked.take_back(id, returned, :faulty)
-  proof_only(
-    faulty.kept == ordinary.kept
-      and faulty.refund.yen >= ordinary.refund.yen
-      and faulty.refund.restored >= ordinary.refund.restored
-      and faulty.refund.yen - faulty.refund.points >= ordinary.refund.yen - ordinary.refund.points
-      and every code: Code {
-        faulty.refund.coupons.has(code) == ordinary.refund.coupons.has(code)
-      }
-  )
-}
-
 // The nets of these items' lines, added up. Each item that comes back, for whatever reason, uses up
 // its product's highest line that's left.
 fn Sale.receipt_value(self, returned: [Sku]) -> Yen {
@@ -463,52 +445,4 @@ fn without_items(items: [Item], skus: [Sku]) -> List<Item> {
   }
 
   rest
-}
-
-pub spec fn units(items: [Item], sku: Sku) -> Int { items.count(item => item.sku == sku) }
-
-spec fn Sale.times_back(self, sku: Sku) -> Int {
-  @refunds.sum(refund => refund.returned.count(it => it == sku))
-}
-
-// The nth of a product to come back, over all of a sale's returns, has its nth highest line.
-spec fn Sale.shown_for(self, returned: [Sku]) -> Int {
-  sku = returned.last() else return 0
-  others = returned[..returned.size - 1]
-  place = @times_back(sku) + others.count(it => it == sku)
-  @shown_for(others) + (@bill.nets(sku).get(place) else 0)
-}
-
-pub spec fn Sale.holds(self, code: Code) -> Bool {
-  any deal in @deals { deal.coupon == code }
-}
-
-spec fn has_coupon(bill: Bill, code: Code) -> Bool {
-  any bundle in bill.bundles { bundle.coupon == code }
-}
-
-// A point for each whole `yen_per_point` that this member is still out of pocket.
-pub spec fn Sale.points_of(self, card: Card) -> Int {
-  if @member != card { return 0 }
-  (@bill.total - @redeemed - @refunds.sum(refund => refund.yen)) / @yen_per_point
-}
-
-// The points that this member redeemed on the sale, and hasn't had back.
-pub spec fn Sale.points_spent_by(self, card: Card) -> Int {
-  if @member != card { return 0 }
-  @redeemed - @refunds.sum(refund => refund.restored)
-}
-
-pub spec fn Sale.differs_only_in_redeemed(self, other: Sale) -> Bool {
-  @member == other.member
-    and @bill == other.bill
-    and @kept == other.kept
-    and @refunds == other.refunds
-    and @deals == other.deals
-    and @yen_per_point == other.yen_per_point
-}
-
-// No kept item fits two slots of one deal. A sale starts that way, and its returns leave it so.
-pub spec fn Sale.has_slots_apart(self) -> Bool {
-  every deal in @deals { pricing.fits_one_slot_each(@kept, deal.offer.slots) }
 }

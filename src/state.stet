@@ -1,4 +1,6 @@
-// The saved data, and the rules that every change to it has to follow.
+// The saved data, and the operations on it.
+part state_rules, state_terms, proofs/state
+
 import server/marks
 import server/rules
 import server/saved_state
@@ -21,149 +23,6 @@ pub type State {
 pub State is store.Tables
 
 pub const database = saved_state.Database<State>.new()
-
-pub State is saved_state.Stored {
-  // This runs after every change, and nothing is saved if a rule is broken.
-  fn rules(before: State, after: State, edit tx: saved_state.Tx) {
-    kept_history =
-      tx.keeps_rule("nothing about a sale is ever undone", keeps_history(before, after))
-    proved require kept_history
-
-    kept_owners = tx.keeps_rule(
-      "no member or coupon is removed, and a coupon keeps its owner and offer",
-      keeps_owners(before, after),
-    )
-    proved require kept_owners
-
-    had_points = tx.keeps_rule(
-      "a new sale redeems only points that its member had",
-      redeems_own_points(before, after),
-    )
-    proved require had_points
-
-    are_coupons_matched = coupons_match(before, after)
-    tx.guard_rule(
-      "a coupon is spent just while one of its owner's sales uses it",
-      are_coupons_matched,
-    )
-
-    // No proof says that this check always passes. `balances_are_right` is proved without it.
-    tx.guard_rule("a member's points move just as their own sales' do", points_match(before, after))
-
-    // A new store has both of these properties, so every state that it reaches has them too.
-    if not tx.skips_proof {
-      proved require if before.coupons_are_right() { after.coupons_are_right() }
-      proved require if before.coupons_are_right() { are_coupons_matched }
-      proved require if before.balances_are_right() { after.balances_are_right() }
-    }
-  }
-}
-
-fn keeps_history(before: State, after: State) -> Bool {
-  after.sales.all_changes(before.sales, (_, old_sale, new_sale) => {
-    earlier = old_sale else return true
-    new_sale is some(later) and later.carries_on(earlier)
-  })
-}
-
-fn keeps_owners(before: State, after: State) -> Bool {
-  after.members.all_changes(before.members, (_, _, new_member) => new_member is not none)
-    and after.coupons.all_changes(before.coupons, (_, old_coupon, new_coupon) => {
-      earlier = old_coupon else return true
-      new_coupon is some(later) and later.owner == earlier.owner and later.offer == earlier.offer
-    })
-}
-
-fn redeems_own_points(before: State, after: State) -> Bool {
-  after.sales.all_changes(before.sales, (_, old_sale, new_sale) => {
-    sale = new_sale else return true
-    if old_sale is not none or sale.redeemed == 0 { return true }
-    sale.member is some(card)
-      and before.members.get(card) is some(member)
-      and sale.redeemed <= member.points
-  })
-}
-
-fn coupons_match(before: State, after: State) -> Bool {
-  coupons_agree = after.coupons.all_changes(before.coupons, (code, old_coupon, new_coupon) => {
-    match (old_coupon?.spent_on, new_coupon?.spent_on) {
-      (none, none) => true
-      (none, some(id)) => after.sale_uses(id, code)
-      (some(id), none) => not after.sale_uses(id, code)
-      (some(_), some(_)) => false
-    }
-  })
-
-  sales_agree = after.sales.all_changes(before.sales, (id, old_sale, new_sale) => {
-    new_sale is some(sale) and after.marks_coupons_of(id, sale, old_sale)
-  })
-
-  coupons_agree and sales_agree
-}
-
-// Whether the sale's coupons are its member's and spent on it, and those that it gave back aren't.
-fn State.marks_coupons_of(self, id: TransactionId, sale: Sale, old_sale: Sale?) -> Bool {
-  are_spent = sale.coupons().all(code => {
-    @coupons.get(code) is some(coupon) and coupon.spent_on == id and coupon.owner == sale.member
-  })
-
-  earlier = old_sale else return are_spent
-  held = Set.of(sale.coupons())
-  are_spent and earlier.coupons().all(code => held.has(code) or @coupons.get(code)?.spent_on != id)
-}
-
-fn State.sale_uses(self, id: TransactionId, code: Code) -> Bool {
-  @sales.read(id, sale => sale.coupons().has(code)) == true
-}
-
-// Guests' sales are counted under this card. Any will do, since they earn and redeem nothing.
-const no_card: Card = Card("guest")
-
-fn points_match(before: State, after: State) -> Bool {
-  after.sales.totals_match(
-    before.sales,
-    key: sale => sale.member else no_card,
-    amount: sale => sale.net_points(),
-    totals: after.members,
-    totals_before: before.members,
-    total: member => member.points,
-  )
-}
-
-// **A member's balance** is what their own sales still earn, less the points that they've redeemed
-// and not had back.
-spec fn State.balances_are_right(self) -> Bool {
-  every card: Card {
-    @balance(card) == @sales.sum(sale => sale.points_of(card) - sale.points_spent_by(card))
-  }
-}
-
-spec fn State.balance(self, card: Card) -> Int { @members.row(card)?.points else 0 }
-
-// A coupon is marked as spent on a sale just while that sale holds it, and the sale is its owner's.
-spec fn State.coupons_are_right(self) -> Bool {
-  every id: TransactionId {
-    every code: Code {
-      if @sales.row(id) is some(sale) and sale.holds(code) {
-        @coupons.row(code) is some(coupon) and coupon.spent_on == id and coupon.owner == sale.member
-      } else {
-        @coupons.row(code)?.spent_on != id
-      }
-    }
-  }
-}
-
-pub proof fn a_new_store_is_right() {
-  claim State {}.balances_are_right() and State {}.coupons_are_right()
-}
-
-// **A coupon discounts only one sale** at a time.
-pub proof fn no_coupon_is_shared(state: State, code: Code, a: TransactionId, b: TransactionId) {
-  require state.coupons_are_right()
-  claim if state.sales.row(a) is some(first) and state.sales.row(b) is some(second) {
-    a == b or not (first.holds(code) and second.holds(code))
-  }
-}
 
 // ## Members
 
@@ -210,32 +69,6 @@ pub fn State.usable_coupon(self, code: Code, member: Card) -> Coupon {
   Coupon { code, offer: issued.offer }
 }
 
-// Nothing calls this. It's the proof that adding or changing someone else's coupon makes no
-// difference to what a member is told about any code.
-pub fn hides_others_coupons(
-  state: State,
-  member: Card,
-  asked: Code,
-  code: Code,
-  owner: Card,
-  offer: OfferId,
-  spent_on: TransactionId?,
-) -> Bool fails nothing {
-  claim result
-
-  if owner == member or state.coupons.get(code)?.owner == member { return true }
-  var changed = copy state
-
-  // allow(lost-edit): the changed state is only for comparing with the real one.
-  changed.coupons.put(code, IssuedCoupon { owner, offer, spent_on })
-  outcome_of(() => state.usable_coupon(asked, member))
-    == outcome_of(() => changed.usable_coupon(asked, member))
-}
-
-fn outcome_of<T: Copy + Owned>(ask: fn() -> T fails Refusal) -> Outcome<T> {
-  :accepted(ask() catch reason { return :refused(reason) })
-}
-
 fn State.check_spendable(self, codes: [Code], member: Card?) {
   claim succeeds == every code in codes { @can_spend(code, member) }
 
@@ -244,10 +77,6 @@ fn State.check_spendable(self, codes: [Code], member: Card?) {
 
     _ = @usable_coupon(code, member else fail Refusal.needs_member)
   }
-}
-
-spec fn State.can_spend(self, code: Code, member: Card?) -> Bool {
-  @coupons.row(code) is some(coupon) and coupon.owner == member and coupon.spent_on is none
 }
 
 fn State.set_spent_on(edit self, codes: [Code], sale: TransactionId?) {
@@ -307,11 +136,6 @@ pub fn State.record_sale(edit self, id: TransactionId, sale: Sale) {
   @set_spent_on(coupons, id)
   if sale.member is some(card) { @adjust_points(card, sale.net_points()) }
   @sales.insert(id, sale)
-}
-
-spec fn State.can_redeem(self, sale: Sale) -> Bool {
-  card = sale.member else return true
-  @members.row(card) is some(member) and (sale.redeemed == 0 or sale.redeemed <= member.points)
 }
 
 pub fn State.record_return(edit self, request: Return) -> Refund {
