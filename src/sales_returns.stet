@@ -115,12 +115,13 @@ pub fn Sale.take_back(
   }
 
   bill = lowest.bill(kept, @deals)
-  covered = @covered()
-  value = @return_value(returned, reason, bill.total, covered)
-
-  // Breaking up a bundle can make fewer items cost more. The customer isn't charged for that, but
-  // then hasn't paid the price without the coupons either, so doesn't get those back.
-  deals = if bill.total <= covered { without_unused_coupons(@deals, bill) } else { @deals }
+  standing = @standing()
+  value = @return_value(returned, reason, bill.total, standing)
+  deals = if @frees_coupons(bill.total, standing) {
+    without_unused_coupons(@deals, bill)
+  } else {
+    @deals
+  }
 
   // Showing this here, before the sale changes, keeps the proof quick.
   prove deals == @deals.filter(
@@ -151,25 +152,45 @@ pub fn Sale.take_back(
   Repricing { kept: bill, refund }
 }
 
-fn Sale.has_faulty_return(self) -> Bool { @refunds.any(refund => refund.reason is :faulty) }
+// Once a sale has a faulty return, later ones are also judged against the price of what was kept
+// before them, so that they don't take back what the fault gave.
+type Standing = no_fault | after_fault(price_before: Yen)
 
-// How much of the kept items' price counts as settled. A fault may have left the customer paying
-// less than that price, and they don't owe the difference.
-fn Sale.covered(self) -> Yen {
-  if @has_faulty_return() { max(lowest.bill(@kept, @deals).total, @paid()) } else { @paid() }
+fn Sale.standing(self) -> Standing {
+  if not @refunds.any(refund => refund.reason is :faulty) { return :no_fault }
+  :after_fault(lowest.bill(@kept, @deals).total)
 }
 
 // What a return is worth, in money and points together, if the rest then cost `kept_price`.
-fn Sale.return_value(self, returned: [Sku], reason: Reason, kept_price: Yen, covered: Yen) -> Yen {
-  overpaid = max(@paid() - kept_price, 0)
-  if reason is :ordinary and not @has_faulty_return() { return overpaid }
+fn Sale.return_value(
+  self,
+  returned: [Sku],
+  reason: Reason,
+  kept_price: Yen,
+  standing: Standing,
+) -> Yen {
+  still_paid = @paid()
+  overpaid = max(still_paid - kept_price, 0)
 
   // An earlier return may have been worth more than its own lines, and so have refunded part of
-  // these. That part isn't refunded twice.
-  nets = min(@receipt_value(returned), @paid())
-  match reason {
-    :ordinary => max(overpaid, min(nets, covered - kept_price))
-    :faulty => max(overpaid, nets)
+  // these. Stopping at what's still paid keeps that part from being refunded twice.
+  match (reason, standing) {
+    (:ordinary, :no_fault) => overpaid
+    (:ordinary, :after_fault(price_before)) => {
+      least_of_three = min(min(price_before - kept_price, @receipt_value(returned)), still_paid)
+      max(least_of_three, overpaid)
+    }
+    (:faulty, _) => max(min(@receipt_value(returned), still_paid), overpaid)
+  }
+}
+
+// Whether a return gives back the coupons that the rest don't use. Breaking up a bundle can make
+// fewer items cost more. The customer isn't charged for that, but then hasn't paid the price
+// without the coupons either, so doesn't get those back.
+fn Sale.frees_coupons(self, kept_price: Yen, standing: Standing) -> Bool {
+  match standing {
+    :no_fault => kept_price <= @paid()
+    :after_fault(price_before) => kept_price <= max(price_before, @paid())
   }
 }
 
