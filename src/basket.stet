@@ -79,7 +79,7 @@ pub fn Basket.total(self, catalog: Catalog) -> Sale {
 
   // A member earns points at the catalog's rate.
   claim if succeeds and @member is some(card) {
-    result.points_of(card) == result.bill.total / catalog.yen_per_point
+    result.credit_to(card) == result.bill.total / catalog.yen_per_point
   }
 
   // No coupon makes two bundles.

@@ -134,7 +134,7 @@ pub fn run(edit stage: Stage, catalog: Catalog, command: Command) -> Reply {
   }
 
   // The balance for `REDEEM` comes from that same state, so the first try can't fall in between.
-  claim before state.State.points(saved, _) {
+  claim before state.State.balance(saved, _) {
     if old stage is :paying(id, _) and command is :redeem(_) {
       state.State.check_new_sale(saved, id) returned _
     }
@@ -178,12 +178,12 @@ pub fn run(edit stage: Stage, catalog: Catalog, command: Command) -> Reply {
 fn run_office(catalog: Catalog, command: Command) -> Step {
   match command {
     :enroll(card) => {
-      state.change(saved => saved.enroll(card))
+      state.update(saved => saved.enroll(card))
       Step {}
     }
     :issue(code, owner, offer) => {
       catalog.check_coupon_offer(offer)
-      state.change(saved => saved.issue(code, owner, offer))
+      state.update(saved => saved.issue(code, owner, offer))
       Step {}
     }
     else => run_query(command)
@@ -210,7 +210,7 @@ fn run_ready(register: Register, catalog: Catalog, command: Command) -> Step {
 fn run_query(command: Command) -> Step {
   match command {
     :receipt(id) => Step { reply: reply.receipt(state.look_up(saved => saved.sale(id))) }
-    :points(card) => Step { reply: reply.balance(state.look_up(saved => saved.points(card))) }
+    :points(card) => Step { reply: reply.balance(state.look_up(saved => saved.balance(card))) }
     else => fail Refusal.out_of_turn
   }
 }
@@ -229,9 +229,9 @@ fn run_scanning(edit basket: Basket, catalog: Catalog, command: Command) -> Step
       Step {}
     }
     :member(card) => {
-      points = state.look_up(saved => saved.points(card))
+      balance = state.look_up(saved => saved.balance(card))
       basket.set_member(card)
-      Step { reply: reply.balance(points) }
+      Step { reply: reply.balance(balance) }
     }
     :coupon(code) => {
       member = basket.member else fail Refusal.needs_member
@@ -257,7 +257,7 @@ fn run_paying(id: TransactionId, edit sale: Sale, command: Command) -> Step {
       // This doesn't reserve the points, so `PAY` checks the balance again.
       balance = state.look_up(saved => {
         saved.check_new_sale(id)
-        saved.points(sale.member else fail Refusal.needs_member)
+        saved.balance(sale.member else fail Refusal.needs_member)
       })
 
       sale.redeem(wanted, balance)
@@ -265,7 +265,7 @@ fn run_paying(id: TransactionId, edit sale: Sale, command: Command) -> Step {
     }
     :pay(tendered) => {
       // The tender is judged in the change, which waits for a first try that's still being saved.
-      change = state.change(saved => {
+      change = state.update(saved => {
         saved.check_new_sale(id)
         yen = sale.change_from(tendered)
         saved.record_sale(id, sale)
@@ -295,7 +295,7 @@ fn run_returning(edit request: Return, command: Command) -> Step {
 fn run_refunding(request: Return, command: Command) -> Step {
   match command {
     :refund => {
-      refund = state.change(saved => saved.record_return(request))
+      refund = state.update(saved => saved.record_return(request))
       Step { reply: reply.refunded(request.sale, refund), next: :ready(request.id.register) }
     }
     :cancel => Step { next: :ready(request.id.register) }

@@ -259,7 +259,7 @@ test "a sale and its returns agree with the model" (
     expect texts(outcome.refund.coupons) == coupons_before.filter(code => not coupons.has(code))
     expect texts(sale.coupons()) == coupons
     expect outcome.refund.points == if world.is_member { money_before / 30 - money / 30 } else { 0 }
-    expect sale.points() == if world.is_member { money / 30 } else { 0 }
+    expect sale.points_earned() == if world.is_member { money / 30 } else { 0 }
   }
 
   expect sale.refunded() == due and sale.restored() == redeemed and sale.coupons().is_empty()

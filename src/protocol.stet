@@ -43,8 +43,8 @@ pub fn parse(line: [u8]) -> Command? {
     ["COUPON", code] => :coupon(Code(parse_name(code)))
     ["TOTAL"] => :total
     ["REDEEM", "all"] => :redeem(:all)
-    ["REDEEM", points] => :redeem(:exactly(parse_yen(points)))
-    ["PAY", tendered] => :pay(parse_yen(tendered))
+    ["REDEEM", points] => :redeem(:exactly(parse_amount(points)))
+    ["PAY", tendered] => :pay(parse_amount(tendered))
     ["RETURN", number, receipt] =>
       :begin_return(Number(parse_name(number)), parse_id(receipt), :ordinary)
     ["RETURN", number, receipt, "faulty"] =>
@@ -67,9 +67,10 @@ fn parse_name(word: Str) -> Text {
   if is_name(word) { word } else { fail Refusal.bad_arguments }
 }
 
-fn parse_yen(word: Str) -> Yen {
+// Reads a number of yen or of points.
+fn parse_amount(word: Str) -> Size {
   number = word.parse_digits(10) else fail Refusal.bad_arguments
-  Yen.of(number) else fail Refusal.bad_arguments
+  Size.of(number) else fail Refusal.bad_arguments
 }
 
 fn parse_id(word: Str) -> TransactionId {

@@ -31,12 +31,14 @@ pub fn coupon(shown: Coupon) -> Reply { Reply { fields: ["offer={shown.offer}"] 
 pub fn total(sale: Sale) -> Reply {
   Reply {
     rows: bill_rows(sale.bill),
-    fields: ["total={sale.bill.total}", "points={sale.points()}"],
+    fields: ["total={sale.bill.total}", "points={sale.points_earned()}"],
   }
 }
 
 pub fn redeemed(sale: Sale) -> Reply {
-  Reply { fields: ["redeemed={sale.redeemed}", "due={sale.due()}", "points={sale.points()}"] }
+  Reply {
+    fields: ["redeemed={sale.redeemed}", "due={sale.due()}", "points={sale.points_earned()}"],
+  }
 }
 
 pub fn paid(id: TransactionId, sale: Sale, change: Yen) -> Reply {
@@ -55,7 +57,7 @@ pub fn receipt(sale: Sale) -> Reply {
   var fields: List<Text> = [
     "total={sale.bill.total}",
     "refunded={sale.refunded()}",
-    "points={sale.points()}",
+    "points={sale.points_earned()}",
   ]
   if sale.redeemed > 0 {
     fields += ["redeemed={sale.redeemed}", "restored={sale.restored()}"]

@@ -24,31 +24,31 @@ pub fn Sale.redeem(edit self, wanted: Redemption, balance: Int) {
   }
 
   if points > @bill.total { fail Refusal.over_total }
-  check_points(points, balance)
+  check_balance_covers(points, balance)
   @redeemed = points
 }
 
 // A member who owes points can still pay with none.
-pub fn check_points(points: Size, balance: Int) {
-  if points > 0 and points > balance { fail Refusal.not_enough_points }
+pub fn check_balance_covers(redeemed: Size, balance: Int) {
+  if redeemed > 0 and redeemed > balance { fail Refusal.not_enough_points }
 }
 
-fn Sale.points_for(self, yen: Yen) -> Size {
+fn Sale.points_earned_on(self, yen: Yen) -> Size {
   if @member is none { 0 } else { yen / @yen_per_point }
 }
 
 // The points that this sale still earns, after its returns.
-pub fn Sale.points(self) -> Size {
+pub fn Sale.points_earned(self) -> Size {
   claim never panics
-  claim result == if @member is some(card) { @points_of(card) } else { 0 }
+  claim result == if @member is some(card) { @credit_to(card) } else { 0 }
 
-  @points_for(@out_of_pocket())
+  @points_earned_on(@out_of_pocket())
 }
 
 // What this sale and its returns have added to the member's balance.
 pub fn Sale.net_points(self) -> Int {
   claim never panics
-  claim result == if @member is some(card) { @points_of(card) - @points_spent_by(card) } else { 0 }
+  claim result == if @member is some(card) { @credit_to(card) - @debit_to(card) } else { 0 }
 
-  @points() - @points_spent()
+  @points_earned() - @points_spent()
 }

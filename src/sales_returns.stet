@@ -32,16 +32,16 @@ pub fn Sale.take_back(
   // **What a return is worth,** in money and points together.
   claim if succeeds {
     shown = (old self).shown_for(returned)
-    overpaid = max(old @paid() - result.kept.total, 0)
+    overpaid = max(old @still_paid() - result.kept.total, 0)
     ordinary = if follows_fault {
-      max(min(min(price_before - result.kept.total, shown), old @paid()), overpaid)
+      max(min(min(price_before - result.kept.total, shown), old @still_paid()), overpaid)
     } else {
       overpaid
     }
 
     result.refund.yen + result.refund.restored == match reason {
       :ordinary => ordinary
-      :faulty => min(max(shown, ordinary), old @paid())
+      :faulty => min(max(shown, ordinary), old @still_paid())
     }
   }
 
@@ -72,7 +72,7 @@ pub fn Sale.take_back(
   }
 
   // The customer never ends up having paid more than the shelf prices of what they keep.
-  claim if succeeds { @paid() <= @kept.sum(item => item.price) }
+  claim if succeeds { @still_paid() <= @kept.sum(item => item.price) }
 
   // **A coupon comes back** just when no kept item uses it, and the payment covers the kept items.
   // After a faulty return, it's enough that their price hasn't risen.
@@ -81,7 +81,7 @@ pub fn Sale.take_back(
       result.refund.coupons.has(code)
         == ((old self).holds(code)
           and not has_coupon(result.kept, code)
-          and (result.kept.total <= old @paid()
+          and (result.kept.total <= old @still_paid()
             or (follows_fault and result.kept.total <= price_before)))
     }
   }
@@ -135,7 +135,7 @@ pub fn Sale.take_back(
     id,
     returned,
     yen,
-    points: @points() - @points_for(@out_of_pocket() - yen),
+    points: @points_earned() - @points_earned_on(@out_of_pocket() - yen),
     restored,
     coupons: @coupons().filter(code => not still_spent.has(code)),
     reason,
@@ -169,7 +169,7 @@ fn Sale.return_value(
   kept_price: Yen,
   standing: Standing,
 ) -> Yen {
-  still_paid = @paid()
+  still_paid = @still_paid()
   overpaid = max(still_paid - kept_price, 0)
 
   // An earlier return may have been worth more than its own lines, and so have refunded part of
@@ -189,8 +189,8 @@ fn Sale.return_value(
 // without the coupons either, so doesn't get those back.
 fn Sale.frees_coupons(self, kept_price: Yen, standing: Standing) -> Bool {
   match standing {
-    :no_fault => kept_price <= @paid()
-    :after_fault(price_before) => kept_price <= max(price_before, @paid())
+    :no_fault => kept_price <= @still_paid()
+    :after_fault(price_before) => kept_price <= max(price_before, @still_paid())
   }
 }
 

@@ -121,7 +121,7 @@ test "a faulty item never gets more than is still paid, in money or in points" {
 test "a faulty return gives a coupon back if the kept items were paid for before it" {
   var sale = sell("salmon salmon salmon pudding", coupons: "a")
   expect give_back(edit sale, "salmon pudding", :faulty) is Refund { yen: 287, coupons: [_], .. }
-  expect sale.paid() == 233  // The two salmon cost 360.
+  expect sale.still_paid() == 233  // The two salmon cost 360.
 }
 
 test "a faulty return gives no coupon back while the kept items cost more than was paid" {

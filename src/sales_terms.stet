@@ -23,14 +23,15 @@ spec fn has_coupon(bill: Bill, code: Code) -> Bool {
   any bundle in bill.bundles { bundle.coupon == code }
 }
 
-// A point for each whole `yen_per_point` that this member is still out of pocket.
-pub spec fn Sale.points_of(self, card: Card) -> Int {
+// What the sale adds to this member's balance: a point for each whole `yen_per_point` that they're
+// still out of pocket.
+pub spec fn Sale.credit_to(self, card: Card) -> Int {
   if @member != card { return 0 }
   (@bill.total - @redeemed - @refunds.sum(refund => refund.yen)) / @yen_per_point
 }
 
-// The points that this member redeemed on the sale, and hasn't had back.
-pub spec fn Sale.points_spent_by(self, card: Card) -> Int {
+// What it takes from their balance: the points that they redeemed on it, and haven't had back.
+pub spec fn Sale.debit_to(self, card: Card) -> Int {
   if @member != card { return 0 }
   @redeemed - @refunds.sum(refund => refund.restored)
 }

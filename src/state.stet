@@ -11,7 +11,7 @@ import ./refusal { Refusal }
 import ./returns { Return }
 import ./sales { Refund, Sale }
 
-data Member { points: Int = 0 }  // A return can take this below zero.
+data Member { points: Int = 0 }  // The member's balance, which a return can take below zero.
 data IssuedCoupon { owner: Card, offer: OfferId, spent_on: TransactionId? = none }
 
 pub type State {
@@ -31,14 +31,14 @@ pub fn State.enroll(edit self, card: Card) {
   @members.insert(card, Member {})
 }
 
-pub fn State.points(self, card: Card) -> Int {
+pub fn State.balance(self, card: Card) -> Int {
   member = @members.get(card) else fail Refusal.unknown_member
   member.points
 }
 
-fn State.adjust_points(edit self, card: Card, points: Int) {
+fn State.adjust_balance(edit self, card: Card, difference: Int) {
   var member = @members.get(card) else panic("a member is never removed")
-  member.points += points
+  member.points += difference
   @members.put(card, member)
 }
 
@@ -126,15 +126,17 @@ pub fn State.record_sale(edit self, id: TransactionId, sale: Sale) {
   claim if (old @sales).row(id) is not none { fails Refusal.duplicate }
 
   // **A payment never leaves anyone owing points,** or owing more than they did.
-  claim every card: Card { @balance(card) >= min((old self).balance(card), 0) }
+  claim every card: Card {
+    @balance_or_zero(card) >= min((old self).balance_or_zero(card), 0)
+  }
 
   @check_new_sale(id)
   coupons = sale.coupons()
   @check_spendable(coupons, sale.member)
-  if sale.member is some(card) { sales.check_points(sale.redeemed, @points(card)) }
+  if sale.member is some(card) { sales.check_balance_covers(sale.redeemed, @balance(card)) }
 
   @set_spent_on(coupons, id)
-  if sale.member is some(card) { @adjust_points(card, sale.net_points()) }
+  if sale.member is some(card) { @adjust_balance(card, sale.net_points()) }
   @sales.insert(id, sale)
 }
 
@@ -156,7 +158,7 @@ pub fn State.record_return(edit self, request: Return) -> Refund {
 
   var sale = @sale(request.receipt)
   refund = request.apply(edit sale)
-  if sale.member is some(card) { @adjust_points(card, refund.restored - refund.points) }
+  if sale.member is some(card) { @adjust_balance(card, refund.restored - refund.points) }
   @set_spent_on(refund.coupons, none)
 
   @sales.put(request.receipt, sale)
@@ -175,7 +177,7 @@ type Outcome<T: Copy + Owned> = accepted(T) | refused(Refusal)
 
 // Runs `apply` on a draft of the State, and returns once its edits are on disk. A refusal discards
 // them.
-pub fn change<T: Copy + Owned>(
+pub fn update<T: Copy + Owned>(
   apply: pure fn(edit State) -> T fails Refusal uses nothing allowing marks.Rows,
 ) -> T {
   // The store can't pass on a failure of our own type, so a refusal comes out as the result.

@@ -38,7 +38,7 @@ test "a second sale can't use a spent coupon" {
   takes_it_over = each(false, true)
   expect not is_allowed(state => {
     state.sales.insert(id_of("2"), pudding_sale("a"))
-    state.adjust_points(Card("hana"), 1)
+    state.adjust_balance(Card("hana"), 1)
     if takes_it_over { state.set_spent_on([Code("a")], id_of("2")) }
   })
 }
@@ -62,7 +62,7 @@ test "a return can't leave a coupon spent that it gave back" {
     var sale = state.sale(id_of("1"))
     _ = sale.take_back(id_of("2"), [Sku("pudding")])
     state.sales.put(id_of("1"), sale)
-    state.adjust_points(Card("hana"), -1)
+    state.adjust_balance(Card("hana"), -1)
     if frees_it { state.set_spent_on([Code("a")], none) }
   })
 
@@ -87,21 +87,21 @@ test "a coupon can't change its owner or its offer, and neither it nor a member 
 }
 
 test "points can't move without a sale" {
-  expect not is_allowed(state => state.adjust_points(Card("hana"), 1))
+  expect not is_allowed(state => state.adjust_balance(Card("hana"), 1))
 }
 
 test "points can't go to the wrong member, or pass from one to another" {
   earner = each("hana", "ken")
   is_sale_allowed = is_allowed(state => {
     state.sales.insert(id_of("2"), pudding_sale(""))
-    state.adjust_points(Card(earner), 2)
+    state.adjust_balance(Card(earner), 2)
   })
 
   expect is_sale_allowed == (earner == "hana")
 
   expect not is_allowed(state => {
-    state.adjust_points(Card("hana"), -1)
-    state.adjust_points(Card("ken"), 1)
+    state.adjust_balance(Card("hana"), -1)
+    state.adjust_balance(Card("ken"), 1)
   })
 }
 
@@ -116,7 +116,7 @@ test "a sale can't redeem points that its member didn't have" {
   points = each(1, 2)
   is_sale_allowed = is_allowed(state => {
     state.sales.insert(id_of("2"), pudding_sale_for_points(points))
-    state.adjust_points(Card("hana"), 2 - points)
+    state.adjust_balance(Card("hana"), 2 - points)
   })
 
   expect is_sale_allowed == (points == 1)
@@ -125,7 +125,7 @@ test "a sale can't redeem points that its member didn't have" {
 test "a sale can't redeem points without taking them" {
   expect not is_allowed(state => {
     state.sales.insert(id_of("2"), pudding_sale_for_points(1))
-    state.adjust_points(Card("hana"), 2)
+    state.adjust_balance(Card("hana"), 2)
   })
 }
 
@@ -133,7 +133,7 @@ test "a sale can't be replaced" {
   expect not is_allowed(state => {
     state.sales.put(id_of("1"), pudding_sale(""))
     state.set_spent_on([Code("a")], none)
-    state.adjust_points(Card("hana"), 1)
+    state.adjust_balance(Card("hana"), 1)
   })
 }
 
@@ -141,7 +141,7 @@ test "a sale can't be removed, even with its coupon and points" {
   expect not is_allowed(state => {
     state.sales.remove(id_of("1"))
     state.set_spent_on([Code("a")], none)
-    state.adjust_points(Card("hana"), -1)
+    state.adjust_balance(Card("hana"), -1)
   })
 }
 
@@ -188,7 +188,7 @@ fn State.buy(
   deals = sample_catalog().deals(items, member is not none, shown)
   var sale = Sale(items, deals, member, 170)
   if member is some(card) {
-    sale.redeem(points, @points(card)) catch :over_total | :not_enough_points {}
+    sale.redeem(points, @balance(card)) catch :over_total | :not_enough_points {}
   }
 
   @record_sale(id, sale)

@@ -5,11 +5,11 @@ part of state
 // and not had back.
 spec fn State.balances_are_right(self) -> Bool {
   every card: Card {
-    @balance(card) == @sales.sum(sale => sale.points_of(card) - sale.points_spent_by(card))
+    @balance_or_zero(card) == @sales.sum(sale => sale.credit_to(card) - sale.debit_to(card))
   }
 }
 
-spec fn State.balance(self, card: Card) -> Int { @members.row(card)?.points else 0 }
+spec fn State.balance_or_zero(self, card: Card) -> Int { @members.row(card)?.points else 0 }
 
 // A coupon is marked as spent on a sale just while that sale holds it, and the sale is its owner's.
 spec fn State.coupons_are_right(self) -> Bool {
