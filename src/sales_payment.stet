@@ -33,8 +33,7 @@ pub fn Sale.points_spent(self) -> Size {
 
 // What's still paid toward the kept items, in money and points together.
 fn Sale.still_paid(self) -> Yen {
-  claim result
-    == @bill.total - @refunds.sum(refund => refund.yen) - @refunds.sum(refund => refund.restored)
+  claim result == @unrefunded()
 
   @out_of_pocket() + @points_spent()
 }

@@ -12,40 +12,32 @@ pub fn Sale.take_back(
   returned: [Sku],
   reason: Reason = :ordinary,
 ) -> Repricing {
+  spec price_before = lowest.bill(old @kept, old @deals).total
+
+  // **The record.** The sale gains this one refund, in a change that the store accepts.
   claim if fails { identical(self, old self) }
   claim if succeeds {
-    @bill == old @bill
-      and @redeemed == old @redeemed
-      and @member == old @member
-      and @yen_per_point == old @yen_per_point
+    @was_sold_as(old self)
+      and @refunds == old @refunds + [result.refund]
       and result.refund.id == id
       and result.refund.returned == returned
       and result.refund.reason == reason
-      and @refunds == old @refunds + [result.refund]
-      and result.kept == lowest.bill(@kept, old @deals)
-      and (result.refund.yen == 0 or result.refund.restored == old @points_spent())
   }
 
-  spec follows_fault = any earlier in old @refunds { earlier.reason is :faulty }
-  spec price_before = lowest.bill(old @kept, old @deals).total
+  claim if succeeds and not (old @refunds).any(earlier => earlier.id == id) {
+    @carries_on(old self)
+  }
 
-  // **What a return is worth,** in money and points together.
+  // **The items.** Just the returned ones leave, and none comes back more often than it was bought.
+  claim succeeds == are_among(returned, old @kept)
   claim if succeeds {
-    shown = (old self).shown_for(returned)
-    overpaid = max(old @still_paid() - result.kept.total, 0)
-    ordinary = if follows_fault {
-      max(min(min(price_before - result.kept.total, shown), old @still_paid()), overpaid)
-    } else {
-      overpaid
-    }
-
-    result.refund.yen + result.refund.restored == match reason {
-      :ordinary => ordinary
-      :faulty => min(max(shown, ordinary), old @still_paid())
-    }
+    without_items(old @kept, returned) returns rest and @kept == rest
   }
 
-  // What's kept is repriced in the stated order too, through the deals that its bill is made from.
+  claim if succeeds { are_left(@kept, old @kept, returned) }
+
+  // **Their price.** What's kept gets the lowest bill, which follows the stated order.
+  claim if succeeds { result.kept == lowest.bill(@kept, old @deals) }
   claim if succeeds and (old self).has_slots_apart() {
     @has_slots_apart() and any mix: Mix {
       result.kept == pricing.price(@kept, mix.deals(old @deals))
@@ -53,43 +45,24 @@ pub fn Sale.take_back(
     }
   }
 
-  // Just the returned items leave, and nothing can come back more often than it was bought.
+  // **The value** is as README.md states it, and goes back as points first. The customer never ends
+  // up having paid more than the shelf prices of what they keep.
   claim if succeeds {
-    without_items(old @kept, returned) returns rest and @kept == rest
+    result.refund.yen + result.refund.restored
+      == (old self).stated_value(returned, reason, result.kept.total, price_before)
   }
 
-  claim succeeds
-    == every sku in returned { returned.count(it => it == sku) <= units(old @kept, sku) }
   claim if succeeds {
-    every sku: Sku {
-      units(@kept, sku) == units(old @kept, sku) - returned.count(it => it == sku)
-    }
+    result.refund.yen == 0 or result.refund.restored == old @points_spent()
   }
 
-  // Under a new number, it's a change that the store accepts.
-  claim if succeeds and not (old @refunds).any(earlier => earlier.id == id) {
-    @carries_on(old self)
-  }
-
-  // The customer never ends up having paid more than the shelf prices of what they keep.
   claim if succeeds { @still_paid() <= @kept.sum(item => item.price) }
 
-  // **A coupon comes back** just when no kept item uses it, and the payment covers the kept items.
-  // After a faulty return, it's enough that their price hasn't risen.
+  // **The coupons** come back as README.md states, and the sale holds on to its other deals.
   claim if succeeds {
     every code: Code {
-      result.refund.coupons.has(code)
-        == ((old self).holds(code)
-          and not has_coupon(result.kept, code)
-          and (result.kept.total <= old @still_paid()
-            or (follows_fault and result.kept.total <= price_before)))
-    }
-  }
-
-  // The sale holds on to the rest, and to every other deal, in the same order.
-  claim if succeeds {
-    every code: Code {
-      @holds(code) == ((old self).holds(code) and not result.refund.coupons.has(code))
+      result.refund.coupons.has(code) == (old self).owes_back(code, result.kept, price_before)
+        and @holds(code) == ((old self).holds(code) and not result.refund.coupons.has(code))
     }
   }
 
@@ -97,12 +70,9 @@ pub fn Sale.take_back(
     @deals == (old @deals).filter(deal => deal.coupon is not some(code) or @holds(code))
   }
 
-  // Nobody has a coupon back while it still discounts an item, or loses one by returning
-  // everything.
+  // Nobody has one back while it still discounts an item, or loses one by returning everything.
   claim if succeeds {
-    every code: Code {
-      if has_coupon(result.kept, code) { @holds(code) }
-    }
+    every code: Code { @holds(code) or not has_coupon(result.kept, code) }
   }
 
   claim if succeeds and @kept.is_empty() {
@@ -117,29 +87,8 @@ pub fn Sale.take_back(
   bill = lowest.bill(kept, @deals)
   standing = @standing()
   value = @return_value(returned, reason, bill.total, standing)
-  deals = if @frees_coupons(bill.total, standing) {
-    without_unused_coupons(@deals, bill)
-  } else {
-    @deals
-  }
-
-  // Showing this here, before the sale changes, keeps the proof quick.
-  prove deals == @deals.filter(
-    deal => deal.coupon is not some(code) or any held in deals { held.coupon == code }
-  )
-
-  still_spent = Set.of(deals.filter_map(deal => deal.coupon))
-  restored = min(value, @points_spent())
-  yen = value - restored
-  refund = Refund {
-    id,
-    returned,
-    yen,
-    points: @points_earned() - @points_earned_on(@out_of_pocket() - yen),
-    restored,
-    coupons: @coupons().filter(code => not still_spent.has(code)),
-    reason,
-  }
+  deals = @deals_left(bill, @frees_coupons(bill.total, standing))
+  refund = @refund_of(id, returned, reason, value, deals)
 
   @kept = kept
   @deals = deals
@@ -184,16 +133,6 @@ fn Sale.return_value(
   }
 }
 
-// Whether a return gives back the coupons that the rest don't use. Breaking up a bundle can make
-// fewer items cost more. The customer isn't charged for that, but then hasn't paid the price
-// without the coupons either, so doesn't get those back.
-fn Sale.frees_coupons(self, kept_price: Yen, standing: Standing) -> Bool {
-  match standing {
-    :no_fault => kept_price <= @still_paid()
-    :after_fault(price_before) => kept_price <= max(price_before, @still_paid())
-  }
-}
-
 // The nets of these items' lines, added up. Each item that comes back, for whatever reason, uses up
 // its product's highest line that's left.
 fn Sale.receipt_value(self, returned: [Sku]) -> Yen {
@@ -213,14 +152,56 @@ fn Sale.receipt_value(self, returned: [Sku]) -> Yen {
   value
 }
 
-fn without_items(items: [Item], skus: [Sku]) -> List<Item> {
-  claim succeeds == every sku in skus { skus.count(it => it == sku) <= units(items, sku) }
-  claim if succeeds {
-    every sku: Sku {
-      units(result, sku) == units(items, sku) - skus.count(it => it == sku)
-    }
+// Whether a return gives back the coupons that the rest don't use. Breaking up a bundle can make
+// fewer items cost more. The customer isn't charged for that, but then hasn't paid the price
+// without the coupons either, so doesn't get those back.
+fn Sale.frees_coupons(self, kept_price: Yen, standing: Standing) -> Bool {
+  match standing {
+    :no_fault => kept_price <= @still_paid()
+    :after_fault(price_before) => kept_price <= max(price_before, @still_paid())
+  }
+}
+
+// The deals that the sale goes on holding, once the rest have this bill.
+fn Sale.deals_left(self, kept: Bill, frees_coupons: Bool) -> List<Deal> {
+  claim result == @deals.filter(deal => deal.coupon is not some(code) or is_held(result, code))
+  claim every code: Code {
+    is_held(result, code) == (@holds(code) and (has_coupon(kept, code) or not frees_coupons))
   }
 
+  if frees_coupons { without_unused_coupons(@deals, kept) } else { @deals }
+}
+
+// Pays out a return's value, as points first, along with the coupons whose deals aren't left.
+fn Sale.refund_of(
+  self,
+  id: TransactionId,
+  returned: [Sku],
+  reason: Reason,
+  value: Yen,
+  deals_left: [Deal],
+) -> Refund {
+  claim every code: Code {
+    result.coupons.has(code) == (@holds(code) and not is_held(deals_left, code))
+  }
+
+  still_spent = Set.of(deals_left.filter_map(deal => deal.coupon))
+  restored = min(value, @points_spent())
+  yen = value - restored
+  Refund {
+    id,
+    returned,
+    yen,
+    points: @points_earned() - @points_earned_on(@out_of_pocket() - yen),
+    restored,
+    coupons: @coupons().filter(code => not still_spent.has(code)),
+    reason,
+  }
+}
+
+fn without_items(items: [Item], skus: [Sku]) -> List<Item> {
+  claim succeeds == are_among(skus, items)
+  claim if succeeds { are_left(result, items, skus) }
   claim if succeeds {
     result.size + skus.size == items.size
       and every item: Item { pricing.copies(result, item) <= pricing.copies(items, item) }
