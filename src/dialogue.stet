@@ -1,4 +1,6 @@
 // The stages of one connection, and which commands lead from each to the next.
+part dialogue_terms
+
 import server/saved_state
 import ./access { Caller }
 import ./basket { Basket }
@@ -40,28 +42,23 @@ pub fn Stage.word(self) -> Str {
   }
 }
 
-// An open basket only has the catalog's items, at the catalog's prices.
-pub spec fn Stage.is_from(self, catalog: Catalog) -> Bool {
-  self is not :scanning(basket) or basket.is_from(catalog)
-}
-
-// Whose name the connection's sales and returns are saved under.
-pub spec fn Stage.caller(self) -> Caller {
-  match self {
-    :office => :office
-    :ready(register) => :register(register)
-    :scanning(basket) => :register(basket.id.register)
-    :paying(id, _) => :register(id.register)
-    :returning(request) | :refunding(request) => :register(request.id.register)
-  }
-}
-
 // `next` is none if the stage stays the same.
 data Step { reply: Reply = Reply {}, next: Stage? = none }
 
 pub fn run(edit stage: Stage, catalog: Catalog, command: Command) -> Reply {
+  // ## Every command
+
   proved require stage.is_from(catalog)
   claim stage.is_from(catalog)
+
+  // A refused request leaves the stage and its basket or return as they were.
+  claim if fails { stage == old stage }
+
+  // A register never becomes another register, or the office. Only the office enrolls and issues.
+  claim stage.caller() == (old stage).caller()
+  claim if old stage is not :office {
+    state.State.enroll never called and state.State.issue never called
+  }
 
   // **An abandoned basket leaves no trace.** A register saves nothing, except by paying a total or
   // refunding a quote.
@@ -70,8 +67,7 @@ pub fn run(edit stage: Stage, catalog: Catalog, command: Command) -> Reply {
     or (old stage is :refunding(_) and command is :refund)
   claim if not may_save { saved_state.Database.change never called }
 
-  // **A total freezes the basket.** It stays as it is until it's paid or canceled, and `REDEEM`
-  // changes only how much of it is paid in points.
+  // **A total freezes the basket or return** until it's settled or canceled, except to `REDEEM`.
   claim if succeeds {
     (command is :total | :redeem(_)) == (stage is :paying(_, _) | :refunding(_))
   }
@@ -80,6 +76,39 @@ pub fn run(edit stage: Stage, catalog: Catalog, command: Command) -> Reply {
     stage == old stage or (stage is :ready(_) and command is :pay(_) | :refund | :cancel)
   }
 
+  // **A repeat is never shown a new amount.** `TOTAL`, `REDEEM` and `PAY` each claim below that
+  // they give a basket no answer but `duplicate`, unless no sale was found under its number.
+  spec is_answered = (succeeds or fails Refusal) and not fails Refusal.duplicate
+
+  // ## TOTAL
+
+  claim if is_answered and old stage is :scanning(basket) and command is :total {
+    state.State.check_new_sale(_, basket.id) returned _
+  }
+
+  // It shows the sale or the return that it freezes.
+  claim if succeeds and old stage is :scanning(basket) and stage is :paying(id, sale) {
+    id == basket.id and sale == basket.total(catalog) and result == reply.total(sale)
+  }
+
+  claim if succeeds and old stage is :returning(request) and stage is :refunding(frozen) {
+    frozen == request and result == reply.quote(frozen.sale, frozen.quote())
+  }
+
+  // ## REDEEM
+
+  claim if is_answered and old stage is :paying(id, _) and command is :redeem(_) {
+    state.State.check_new_sale(_, id) returned _
+  }
+
+  // The balance comes from that same state, so a repeat's first try can't fall in between.
+  claim before state.State.balance(saved, _) {
+    if old stage is :paying(id, _) and command is :redeem(_) {
+      state.State.check_new_sale(saved, id) returned _
+    }
+  }
+
+  // It changes only how much of the total is paid in points, and shows that.
   claim if succeeds and command is :redeem(_) {
     old stage is :paying(id, earlier)
       and stage is :paying(same_id, sale)
@@ -88,78 +117,47 @@ pub fn run(edit stage: Stage, catalog: Catalog, command: Command) -> Reply {
       and result == reply.redeemed(sale)
   }
 
-  // A refused request leaves the stage and its basket or return as they were.
-  claim if fails { stage == old stage }
+  // ## PAY
 
-  // A register never becomes another register, or the office.
-  claim stage.caller() == (old stage).caller()
-
-  // Only the office enrolls and issues.
-  claim if old stage is not :office {
-    state.State.enroll never called and state.State.issue never called
-  }
-
-  // **`PAY` saves the sale that `TOTAL` showed,** with the points that `REDEEM` last showed, and
-  // only for enough money to cover the rest.
-  claim if succeeds and old stage is :scanning(basket) and stage is :paying(id, sale) {
-    id == basket.id and sale == basket.total(catalog) and result == reply.total(sale)
-  }
-
-  claim before state.State.record_sale(_, id, sale) {
-    old stage == :paying(id, sale)
-      and command is :pay(tendered)
-      and tendered + sale.redeemed >= sale.bill.total
-  }
-
-  claim if succeeds and old stage is :paying(id, sale) and command is :pay(tendered) {
-    tendered + sale.redeemed >= sale.bill.total
-      and result == reply.paid(id, sale, tendered + sale.redeemed - sale.bill.total)
-  }
-
-  // **No payment gives more than 10,000 yen in change.** One that would isn't saved either.
-  claim before reply.paid(_, _, change) { change <= 10_000 }
-  claim before state.State.record_sale(_, _, sale) {
-    command is :pay(tendered) and tendered + sale.redeemed - sale.bill.total <= 10_000
-  }
-
-  // **A repeat is never shown a new amount.** A basket gets no total, amount due or verdict on its
-  // tender, other than `duplicate`, unless no sale was found under its number.
-  spec is_answered = (succeeds or fails Refusal) and not fails Refusal.duplicate
-  claim if is_answered and old stage is :scanning(basket) and command is :total {
-    state.State.check_new_sale(_, basket.id) returned _
-  }
-
-  claim if is_answered and old stage is :paying(id, _) and command is :redeem(_) | :pay(_) {
+  claim if is_answered and old stage is :paying(id, _) and command is :pay(_) {
     state.State.check_new_sale(_, id) returned _
   }
 
-  // The balance for `REDEEM` comes from that same state, so the first try can't fall in between.
-  claim before state.State.balance(saved, _) {
-    if old stage is :paying(id, _) and command is :redeem(_) {
-      state.State.check_new_sale(saved, id) returned _
-    }
+  // **It saves the sale that `TOTAL` showed,** with the points that `REDEEM` last showed, and only
+  // for enough money to cover the rest, and not too much.
+  claim before state.State.record_sale(_, id, sale) {
+    old stage == :paying(id, sale)
+      and command is :pay(tendered)
+      and 0 <= change_owed(sale, tendered) <= 10_000
   }
 
-  // Neither a payment nor a refund is confirmed until the store has taken it.
+  // It isn't confirmed until the store has taken it, and then gives the right change.
   claim if succeeds and command is :pay(_) {
     state.State.record_sale returned _ and saved_state.Database.change returned _
   }
 
+  claim if succeeds and old stage is :paying(id, sale) and command is :pay(tendered) {
+    change = change_owed(sale, tendered)
+    change >= 0 and result == reply.paid(id, sale, change)
+  }
+
+  // **No reply gives more than 10,000 yen in change,** however that was worked out.
+  claim before reply.paid(_, _, change) { change <= 10_000 }
+
+  // ## REFUND
+
+  // **It saves the return that `TOTAL` quoted.**
+  claim before state.State.record_return(_, request) {
+    old stage == :refunding(request) and command is :refund
+  }
+
+  // It isn't confirmed until the store has taken it, and then gives what was quoted.
   claim if succeeds and command is :refund {
     state.State.record_return returned _ and saved_state.Database.change returned _
   }
 
-  // **`REFUND` pays what `TOTAL` quoted.** Both replies show the quote of the one frozen return.
-  claim if succeeds and old stage is :returning(request) and stage is :refunding(frozen) {
-    frozen == request and result == reply.quote(frozen.sale, frozen.quote())
-  }
-
   claim if succeeds and old stage is :refunding(frozen) and command is :refund {
     if frozen.quote() returns quoted { result == reply.refunded(frozen.sale, quoted.refund) }
-  }
-
-  claim before state.State.record_return(_, request) {
-    old stage == :refunding(request) and command is :refund
   }
 
   step = match edit stage {
@@ -264,8 +262,10 @@ fn run_paying(id: TransactionId, edit sale: Sale, command: Command) -> Step {
       Step { reply: reply.redeemed(sale) }
     }
     :pay(tendered) => {
-      // The tender is judged in the change, which waits for a first try that's still being saved.
+      // The tender is judged in the update, which waits for a first try that's still being saved.
       change = state.update(saved => {
+        // A repeat has to be called a duplicate before its tender is judged. `record_sale` comes
+        // too late for that, and only checks again so that no caller can overwrite a sale.
         saved.check_new_sale(id)
         yen = sale.change_from(tendered)
         saved.record_sale(id, sale)
