@@ -34,9 +34,16 @@ fn with_server(scenario: fn()) {
   )
 }
 
+fn first_stage_of(client: Str) -> Str {
+  if client == "office" { "office" } else { "ready" }
+}
+
 fn connect(client: Str) {
-  stage = if client == "office" { "office" } else { "ready" }
-  expect send(client, "HELLO {token_of(client)}") == "OK {stage}"
+  expect send(client, "HELLO {token_of(client)}") == "OK {first_stage_of(client)}"
+}
+
+fn connect_as_east(client: Str) {
+  expect send(client, "HELLO {token_of("east")}") == "OK ready"
 }
 
 fn reconnect(client: Str) {
@@ -44,10 +51,20 @@ fn reconnect(client: Str) {
   connect(client)
 }
 
+fn reconnect_all() {
+  for client in clients { reconnect(client) }
+}
+
 fn cut_the_power() {
   power_loss()
   start([])
-  for client in clients { reconnect(client) }
+  reconnect_all()
+}
+
+fn restart_with_catalog(contents: [u8]) {
+  send_sigterm()
+  scenarios.write_file("catalog.json", contents)
+  start([])
 }
 
 // Sends a request on the client's connection. Returns the reply, which is empty if there wasn't
@@ -69,6 +86,99 @@ fn send_all(client: Str, requests: Str) -> Text {
 }
 
 fn last_line(reply: Str) -> Text { reply.lines().last() else "" }
+
+// Sends a request that takes the disk a while to save, and connects again without its reply.
+fn hang_up_while_saving(client: Str, request: Str) {
+  set_disk_fault(:slow(2s))
+  expect write_bytes(client, "{request}\n", 100ms).bytes().is_empty()
+  reconnect(client)
+}
+
+// ## Where a scene begins
+
+// The member hana has a coupon, c1, for 50 yen off a dessert.
+fn with_coupon(scenario: fn()) {
+  with_server(() => {
+    expect send_all("office", "ENROLL hana, ISSUE c1 hana dessert-coupon") == "OK office"
+    scenario()
+  })
+}
+
+// Hana has paid 560 yen on the receipt east/1, for a lunch set and a pudding with her coupon.
+fn with_sale(scenario: fn()) {
+  with_coupon(() => {
+    lunch = "SCAN salmon, SCAN tuna, SCAN green-tea"
+    expect send_all("east", "OPEN 1, {lunch}, {pudding_with_coupon}, PAY 560")
+      == "OK ready receipt=east/1 change=0"
+    scenario()
+  })
+}
+
+// Hana has the coupon c1, and 220 points from the receipt east/100, for 100 puddings.
+fn with_points(scenario: fn()) {
+  with_coupon(() => {
+    puddings = scans("pudding ".repeat(100))
+    expect send_all("east", "OPEN 100, MEMBER hana, {puddings}, TOTAL, PAY 22000, POINTS hana")
+      == "OK ready balance=220"
+    scenario()
+  })
+}
+
+// ## Steps and checks
+
+const pudding_with_coupon = "MEMBER hana, COUPON c1, SCAN pudding, TOTAL"
+
+const tuna_for_points = "MEMBER hana, SCAN tuna, TOTAL, REDEEM all"
+
+// The requests that scan these product codes, which are separated by spaces.
+fn scans(skus: Str) -> Text { skus.words().map(sku => "SCAN {sku}").join(", ") }
+
+// Totals these products for hana, as the sale east/1.
+fn total_for_hana(skus: Str, coupons: [Str] = []) -> Text {
+  shown = coupons.map(code => "COUPON {code}, ").join("")
+  send_all("east", "OPEN 1, MEMBER hana, {shown}{scans(skus)}, TOTAL")
+}
+
+// Sells these products to a guest, as the sale east/1.
+fn sell_to_guest(skus: Str, total: Int) {
+  expect send_all("east", "OPEN 1, {scans(skus)}, TOTAL, PAY {total}")
+    == "OK ready receipt=east/1 change=0"
+}
+
+// Returns these products at west, and checks that REFUND gives what TOTAL quoted.
+fn expect_return(numbers: Str, skus: Str, kept: Int, refund: Str) {
+  expect last_line(send_all("west", "RETURN {numbers}, {scans(skus)}, TOTAL"))
+    == "OK refunding kept={kept} {refund}"
+  expect send("west", "REFUND") == "OK ready {refund}"
+}
+
+type Abandonment = cancel | too_little | hang_up | go_silent | power_failure
+
+// Leaves east's total unpaid.
+fn abandon(how: Abandonment, due: Int) {
+  match how {
+    :cancel => expect send("east", "CANCEL") == "OK ready"
+    :too_little => expect send("east", "PAY {due - 1}") == "ERR paying not_enough"
+    :hang_up => reconnect("east")
+    :go_silent => {
+      wait(16m, jumps: 4)
+      expect write_bytes("east", "", 1s).bytes() == "BYE idle\n"
+      reconnect("west")
+    }
+    :power_failure => cut_the_power()
+  }
+}
+
+fn expect_balance(points: Int, client: Str = "office") {
+  expect send(client, "POINTS hana") == "OK {first_stage_of(client)} balance={points}"
+}
+
+fn is_coupon_spent() -> Bool {
+  reply = send_all("west", "OPEN probe, MEMBER hana, COUPON c1")
+  expect reply is "OK scanning offer=dessert-coupon" | "ERR scanning coupon_spent"
+  expect send("west", "CANCEL") == "OK ready"
+  reply.starts_with("ERR")
+}
 
 // ## Connections
 
@@ -348,7 +458,7 @@ test "a register's number is used up by a payment, and by nothing else" {
 
 test "when a register pays for one sale on two connections at once, it's recorded once" {
   with_server(() => {
-    expect send("east-again", "HELLO {token_of("east")}") == "OK ready"
+    connect_as_east("east-again")
     for client in ["east", "east-again"] { _ = send_all(client, "OPEN 1, SCAN bag, TOTAL") }
 
     replies = simulate(only: [], () => tasks.map(["east", "east-again"], it => send(it, "PAY 3")))
@@ -359,7 +469,7 @@ test "when a register pays for one sale on two connections at once, it's recorde
 // A register takes `duplicate` to mean that its first try was saved.
 test "whatever fails, a payment is only called a duplicate once the first try is safe" {
   with_server(() => {
-    expect send("east-again", "HELLO {token_of("east")}") == "OK ready"
+    connect_as_east("east-again")
     both = ["east", "east-again"]
     for client in both { _ = send_all(client, "OPEN 1, SCAN bag, TOTAL") }
 
@@ -404,7 +514,7 @@ test "a member gets member offers, and points once the sale is paid" {
     expect send("east", "MEMBER hana") == "ERR scanning has_member"
     expect last_line(send_all("east", "SCAN tuna, SCAN green-tea, TOTAL"))
       == "OK paying total=390 points=3"
-    expect send("office", "POINTS hana") == "OK office balance=0"
+    expect_balance(0)
 
     expect send_all("east", "PAY 390, POINTS hana") == "OK ready balance=3"
     expect send("east", "POINTS ken") == "ERR ready unknown_member"
@@ -432,23 +542,6 @@ test "each member has the points of their own sales, and a guest's sale earns no
 }
 
 // ## Coupons
-
-// The member hana has a coupon, c1, for 50 yen off a dessert.
-fn with_coupon(scenario: fn()) {
-  with_server(() => {
-    expect send_all("office", "ENROLL hana, ISSUE c1 hana dessert-coupon") == "OK office"
-    scenario()
-  })
-}
-
-const pudding_with_coupon = "MEMBER hana, COUPON c1, SCAN pudding, TOTAL"
-
-fn is_coupon_spent() -> Bool {
-  reply = send_all("west", "OPEN probe, MEMBER hana, COUPON c1")
-  expect reply is "OK scanning offer=dessert-coupon" | "ERR scanning coupon_spent"
-  expect send("west", "CANCEL") == "OK ready"
-  reply.starts_with("ERR")
-}
 
 test "only the office issues a coupon, once, to a member, for a coupon's offer" {
   with_coupon(() => {
@@ -517,30 +610,13 @@ test "a payment spends the coupons that gave a discount, and no others" {
   })
 }
 
-type Abandonment = cancel | too_little | hang_up | go_silent | power_failure
-
-// Leaves east's total unpaid.
-fn abandon(how: Abandonment, due: Int) {
-  match how {
-    :cancel => expect send("east", "CANCEL") == "OK ready"
-    :too_little => expect send("east", "PAY {due - 1}") == "ERR paying not_enough"
-    :hang_up => reconnect("east")
-    :go_silent => {
-      wait(16m, jumps: 4)
-      expect write_bytes("east", "", 1s).bytes() == "BYE idle\n"
-      reconnect("west")
-    }
-    :power_failure => cut_the_power()
-  }
-}
-
 test "an abandoned basket uses up no coupon, and earns no points" {
   how = each(Abandonment.all)
   with_coupon(() => {
     expect send_all("east", "OPEN 1, {pudding_with_coupon}").contains("coupon=c1")
     abandon(how, due: 170)
     expect not is_coupon_spent()
-    expect send("west", "POINTS hana") == "OK ready balance=0"
+    expect_balance(0, client: "west")
   })
 }
 
@@ -551,7 +627,7 @@ test "when two registers take one coupon at once, only one sale goes through" {
     replies = simulate(only: [], () => tasks.map(["east", "west"], it => send(it, "PAY 170")))
     expect replies.count(reply => reply.starts_with("OK ready")) == 1
     expect replies.has("ERR paying coupon_spent")
-    expect send("office", "POINTS hana") == "OK office balance=1"
+    expect_balance(1)
   })
 }
 
@@ -562,28 +638,18 @@ test "whatever fails, a sale is saved with its coupon and points or not at all" 
     reply = simulate(() => send("east", "PAY 170"))
 
     wait(5s)  // Otherwise a slow save could finish between two of the questions below.
-    for client in clients { reconnect(client) }
+    reconnect_all()
 
     was_saved =
       last_line(send("west", "RECEIPT east/1")) == "OK ready total=170 refunded=0 points=1"
     expect was_saved or not reply.starts_with("OK")
     expect is_coupon_spent() == was_saved
-    expect send("west", "POINTS hana") == "OK ready balance={if was_saved { 1 } else { 0 }}"
+    expect_balance(if was_saved { 1 } else { 0 }, client: "west")
     expect send("east", "OPEN 1") == if was_saved { "ERR ready duplicate" } else { "OK scanning" }
   })
 }
 
 // ## Returns
-
-// Hana has paid 560 yen on the receipt east/1, for a lunch set and a pudding with her coupon.
-fn with_sale(scenario: fn()) {
-  with_coupon(() => {
-    lunch = "SCAN salmon, SCAN tuna, SCAN green-tea"
-    expect send_all("east", "OPEN 1, {lunch}, {pudding_with_coupon}, PAY 560")
-      == "OK ready receipt=east/1 change=0"
-    scenario()
-  })
-}
 
 test "a return at any register reprices what's kept, and adjusts points and coupons" {
   with_sale(() => {
@@ -598,7 +664,7 @@ test "a return at any register reprices what's kept, and adjusts points and coup
       """
     expect send("west", "SCAN tuna") == "ERR refunding out_of_turn"
     expect send("west", "REFUND") == "OK ready refund=100 points=-1"
-    expect send("west", "POINTS hana") == "OK ready balance=4"
+    expect_balance(4, client: "west")
     expect is_coupon_spent()
 
     expect send_all("east", "RETURN 2 east/1, SCAN pudding, SCAN tuna, TOTAL, REFUND")
@@ -694,7 +760,7 @@ test "when two registers refund one sale at once, only one quote is paid out" {
 
 test "a quote is stale even if the return that got in first refunded nothing" {
   with_server(() => {
-    _ = send_all("east", "OPEN 1, SCAN salmon, SCAN salmon, SCAN salmon, TOTAL, PAY 350")
+    sell_to_guest("salmon salmon salmon", total: 350)
     for client in ["east", "west"] {
       expect last_line(send_all(client, "RETURN 7 east/1, SCAN salmon, TOTAL"))
         == "OK refunding kept=360 refund=0 points=0"
@@ -709,7 +775,7 @@ test "a quote is stale even if the return that got in first refunded nothing" {
 
 test "when a register refunds one return on two connections at once, it's recorded once" {
   with_sale(() => {
-    expect send("east-again", "HELLO {token_of("east")}") == "OK ready"
+    connect_as_east("east-again")
     both = ["east", "east-again"]
     for client in both { _ = send_all(client, "RETURN 7 east/1, SCAN tuna, TOTAL") }
 
@@ -723,7 +789,7 @@ test "whatever fails, a return that's sent again is refunded just once" {
     _ = send_all("west", "RETURN 7 east/1, SCAN pudding, TOTAL")
     reply = simulate(() => send("west", "REFUND"))
 
-    for client in clients { reconnect(client) }
+    reconnect_all()
 
     if send("west", "RETURN 7 east/1") != "ERR ready duplicate" {
       expect not reply.starts_with("OK")
@@ -735,16 +801,9 @@ test "whatever fails, a return that's sent again is refunded just once" {
     }
 
     expect last_line(send("west", "RECEIPT east/1")) == "OK ready total=560 refunded=170 points=3"
-    expect send("west", "POINTS hana") == "OK ready balance=3"
+    expect_balance(3, client: "west")
     expect not is_coupon_spent()
   })
-}
-
-// Sends a request that takes the disk a while to save, and connects again without its reply.
-fn hang_up_while_saving(client: Str, request: Str) {
-  set_disk_fault(:slow(2s))
-  expect write_bytes(client, "{request}\n", 100ms).bytes().is_empty()
-  reconnect(client)
 }
 
 test "a return that's sent again while its first try is being saved is a duplicate at REFUND" {
@@ -760,15 +819,8 @@ test "a return that's sent again while its first try is being saved is a duplica
 
 // ## The lowest of four bills
 
-// Totals these products for hana, as the sale east/1.
-fn total_for_hana(skus: Str, coupons: [Str] = []) -> Text {
-  requests = coupons.map(code => "COUPON {code}") + skus.words().map(sku => "SCAN {sku}")
-  send_all("east", "OPEN 1, MEMBER hana, {requests.join(", ")}, TOTAL")
-}
-
 fn pay_and_quote_return(skus: Str) -> Text {
-  scans = skus.words().map(sku => "SCAN {sku}").join(", ")
-  send_all("east", "PAY 1000, RETURN 2 east/1, {scans}, TOTAL")
+  send_all("east", "PAY 1000, RETURN 2 east/1, {scans(skus)}, TOTAL")
 }
 
 // A reply without its LINE rows.
@@ -779,8 +831,7 @@ fn outline(reply: Str) -> Text {
 fn with_coupon_for(yen: Price, scenario: fn()) {
   with_coupon(() => {
     restart_with_catalog(samples.catalog_json_with(yen))
-    for client in clients { reconnect(client) }
-
+    reconnect_all()
     scenario()
   })
 }
@@ -797,7 +848,7 @@ test "a member gets a guest's bill if it's lower, and earns points on it" {
       """
     expect last_line(pay_and_quote_return("barley-tea"))
       == "OK refunding kept=350 refund=110 points=-1"
-    expect send("office", "POINTS hana") == "OK office balance=4"
+    expect_balance(4)
     expect send_all("east", "REFUND, POINTS hana") == "OK ready balance=3"
   })
 }
@@ -890,22 +941,6 @@ test "a coupon comes back once the kept items are cheaper without it, though one
 
 // ## Paying with points
 
-// Hana has the coupon c1, and 220 points from the receipt east/100, for 100 puddings.
-fn with_points(scenario: fn()) {
-  with_coupon(() => {
-    puddings = "SCAN pudding, ".repeat(100)
-    expect send_all("east", "OPEN 100, MEMBER hana, {puddings}TOTAL, PAY 22000, POINTS hana")
-      == "OK ready balance=220"
-    scenario()
-  })
-}
-
-fn expect_balance(points: Int) {
-  expect send("office", "POINTS hana") == "OK office balance={points}"
-}
-
-const tuna_for_points = "MEMBER hana, SCAN tuna, TOTAL, REDEEM all"
-
 test "points pay for part of a total, and only the money earns more" {
   with_points(() => {
     bill = total_for_hana("salmon tuna green-tea pudding", ["c1"])
@@ -981,12 +1016,12 @@ test "an abandoned basket takes no points, and REDEEM 0 undoes a choice" {
     expect send_all("east", "OPEN 1, {tuna_for_points}").contains("redeemed=150")
     if how is :too_little { expect send("east", "REDEEM 149").contains("due=1") }
     abandon(how, due: 1)
-    expect send("west", "POINTS hana") == "OK ready balance=220"
+    expect_balance(220, client: "west")
 
     expect send_all("west", "OPEN 1, {tuna_for_points}, REDEEM 0")
       == "OK paying redeemed=0 due=150 points=1"
     expect send("west", "PAY 150") == "OK ready receipt=west/1 change=0"
-    expect send("west", "POINTS hana") == "OK ready balance=221"
+    expect_balance(221, client: "west")
   })
 }
 
@@ -1007,7 +1042,7 @@ test "a register whose points have gone can choose again, and pay" {
 
 test "PAY's other refusals come before not_enough_points" {
   with_points(() => {
-    expect send("east-again", "HELLO {token_of("east")}") == "OK ready"
+    connect_as_east("east-again")
     for client in ["east", "east-again", "west"] {
       _ = send_all(client, "OPEN 1, {pudding_with_coupon}, REDEEM 150")
     }
@@ -1022,14 +1057,6 @@ test "PAY's other refusals come before not_enough_points" {
     expect send("west", "PAY 20") == "ERR paying coupon_spent"
     expect_balance(70)
   })
-}
-
-// Returns these products at west, and checks that REFUND gives what TOTAL quoted.
-fn expect_return(numbers: Str, skus: Str, kept: Int, refund: Str) {
-  scans = skus.words().map(sku => "SCAN {sku}").join(", ")
-  expect last_line(send_all("west", "RETURN {numbers}, {scans}, TOTAL"))
-    == "OK refunding kept={kept} {refund}"
-  expect send("west", "REFUND") == "OK ready {refund}"
 }
 
 test "returns give back the redeemed points first, and then the money" {
@@ -1065,7 +1092,7 @@ test "a sale that was all points gives back no money, even after a restart" {
   })
 }
 
-test "a sale whose REDEEM was undone has no new fields on its returns or its receipt" {
+test "a sale whose REDEEM was undone shows no redeemed or restored on its returns or its receipt" {
   with_points(() => {
     _ = send_all("east", "OPEN 1, {tuna_for_points}, REDEEM 0, PAY 150")
     expect_return("2 east/1", "tuna", kept: 0, refund: "refund=150 points=-1")
@@ -1117,7 +1144,7 @@ test "PAY takes the points that were chosen, if the balance still covers them wi
 test "when two registers pay with the same points at once, only one sale takes them" {
   (other, refusal) = each(("west", "not_enough_points"), ("east-again", "duplicate"))
   with_points(() => {
-    expect send("east-again", "HELLO {token_of("east")}") == "OK ready"
+    connect_as_east("east-again")
     both = ["east", other]
     for client in both { _ = send_all(client, "OPEN 1, {tuna_for_points}") }
 
@@ -1153,7 +1180,7 @@ test "whatever fails, a sale is saved with its redeemed and earned points or not
     reply = simulate(() => send("east", "PAY 120"))
 
     wait(5s)  // Otherwise a slow save could finish between two of the questions below.
-    for client in clients { reconnect(client) }
+    reconnect_all()
 
     was_saved = last_line(send("west", "RECEIPT east/1"))
       == "OK ready total=170 refunded=0 points=1 redeemed=50 restored=0"
@@ -1164,10 +1191,6 @@ test "whatever fails, a sale is saved with its redeemed and earned points or not
 }
 
 // ## Repeating a payment
-
-fn connect_as_east(client: Str) {
-  expect send(client, "HELLO {token_of("east")}") == "OK ready"
-}
 
 test "once a sale is saved, every other basket with its number is called a duplicate" {
   with_coupon(() => {
@@ -1358,14 +1381,9 @@ test "an ordinary return after a faulty one needs a new number, and gets its lin
   })
 }
 
-fn sell_salmon_to_guest(count: Int, total: Int) {
-  expect send_all("east", "OPEN 1, {"SCAN salmon, ".repeat(count)}TOTAL, PAY {total}")
-    == "OK ready receipt=east/1 change=0"
-}
-
 test "faulty items of one product get its lines, from the highest down" {
   with_server(() => {
-    sell_salmon_to_guest(3, total: 350)
+    sell_to_guest("salmon salmon salmon", total: 350)
     expect last_line(send_all("east", "RETURN 2 east/1 faulty, SCAN salmon, SCAN salmon, TOTAL"))
       == "OK refunding kept=180 refund=234 points=0"
 
@@ -1377,7 +1395,7 @@ test "faulty items of one product get its lines, from the highest down" {
 
 test "an ordinary return uses up the highest line too" {
   with_server(() => {
-    sell_salmon_to_guest(4, total: 530)
+    sell_to_guest("salmon salmon salmon salmon", total: 530)
     expect_return("2 east/1", "salmon", kept: 350, refund: "refund=180 points=0")
     expect_return("3 east/1 faulty", "salmon", kept: 360, refund: "refund=117 points=0")
   })
@@ -1444,7 +1462,7 @@ test "the mark lasts through a void, and ends with its return" {
 
 test "when two registers refund a faulty item at once, its line is paid out once" {
   with_server(() => {
-    sell_salmon_to_guest(4, total: 530)
+    sell_to_guest("salmon salmon salmon salmon", total: 530)
     _ = send_all("east", "RETURN 2 east/1 faulty, SCAN salmon, TOTAL")
     _ = send_all("west", "RETURN 2 east/1 {each("", "faulty")}, SCAN salmon, TOTAL")
 
@@ -1455,14 +1473,9 @@ test "when two registers refund a faulty item at once, its line is paid out once
 
 // ## Returns after a faulty one
 
-fn sell_salmon_and_tea_to_guest() {
-  expect send_all("east", "OPEN 1, {"SCAN salmon, ".repeat(3)}SCAN barley-tea, TOTAL, PAY 460")
-    == "OK ready receipt=east/1 change=0"
-}
-
 test "a later return doesn't take back what a fault gave" {
   with_server(() => {
-    sell_salmon_and_tea_to_guest()
+    sell_to_guest("salmon salmon salmon barley-tea", total: 460)
     expect_return("2 east/1 faulty", "salmon", kept: 470, refund: "refund=117 points=0")
     expect_return("3 east/1", "barley-tea", kept: 360, refund: "refund=110 points=0")
     expect_return("4 east/1", "salmon", kept: 180, refund: "refund=117 points=0")
@@ -1472,7 +1485,7 @@ test "a later return doesn't take back what a fault gave" {
 
 test "with no faulty return, a later one first makes up for a broken bundle" {
   with_server(() => {
-    sell_salmon_and_tea_to_guest()
+    sell_to_guest("salmon salmon salmon barley-tea", total: 460)
     expect_return("2 east/1", "salmon", kept: 470, refund: "refund=0 points=0")
     expect_return("3 east/1", "barley-tea", kept: 360, refund: "refund=100 points=0")
   })
@@ -1531,12 +1544,6 @@ test "a pudding and a faulty tea get their lines' nets in either order" {
 }
 
 // ## A new catalog
-
-fn restart_with_catalog(contents: [u8]) {
-  send_sigterm()
-  scenarios.write_file("catalog.json", contents)
-  start([])
-}
 
 test "a return uses the prices, offers and points rate of the sale, whatever the catalog says now" {
   with_sale(() => {

@@ -1,14 +1,8 @@
 // Helpers for the tests of this module's parts.
-import ./names { Number, Register }
-import ./samples { dessert_coupons, items_of, sample_catalog }
-
-fn sell(skus: Str, coupons: Str = "") -> Sale {
-  items = items_of(skus)
-  Sale(items, sample_catalog().deals(items, true, dessert_coupons(coupons)), Card("hana"), 100)
-}
+import ./samples { id_of }
 
 fn give_back(edit sale: Sale, skus: Str, reason: Reason = :ordinary) -> Refund {
-  id = TransactionId { register: Register("east"), number: Number("r{sale.refunds.size}") }
+  id = id_of("r{sale.refunds.size}")
   sale.take_back(id, skus.words().map(sku => Sku(sku)), reason).refund
 }
 

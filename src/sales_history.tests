@@ -1,4 +1,4 @@
-import ./samples { items_of }
+import ./samples { items_of, sell }
 
 type Alteration =
   | item_back_again

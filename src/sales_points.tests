@@ -1,3 +1,5 @@
+import ./samples { sell }
+
 test "all is the lesser of the total and the balance, and never below 0" {
   (balance, redeemed) = each((-5, 0), (0, 0), (149, 149), (150, 150), (151, 150))
   var sale = sell("tuna")

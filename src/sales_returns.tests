@@ -1,6 +1,12 @@
-import ./names { Number, Register }
 import ./reply
-import ./samples { dessert_coupons, items_of, sample_catalog }
+import ./samples { hanas_sale, id_of, items_of, member_deals, sell }
+
+// Three salmon, and a pudding that the coupon a makes free.
+fn sell_salmon_and_free_pudding() -> Sale {
+  var items = items_of("salmon salmon salmon pudding")
+  items[3].price = 50
+  hanas_sale(items, member_deals(items, "a"))
+}
 
 test "breaking up a bundle takes its saving out of the refund" {
   var sale = sell("salmon tuna green-tea")
@@ -49,10 +55,7 @@ test "of several coupons for one offer, those shown first are spent first and gi
 }
 
 test "a coupon stays spent while the customer keeps more than they've paid for" {
-  var items = items_of("salmon salmon salmon pudding")
-  items[3].price = 50  // The coupon makes it free.
-  var sale =
-    Sale(items, sample_catalog().deals(items, true, dessert_coupons("a")), Card("hana"), 100)
+  var sale = sell_salmon_and_free_pudding()
   expect give_back(edit sale, "salmon pudding") is Refund { yen: 0, coupons: [], .. }
   expect give_back(edit sale, "salmon").coupons == [Code("a")]
 }
@@ -67,9 +70,8 @@ test "a coupon that the sale didn't spend has no part in its returns" {
     reward: :off(80),
   }
 
-  deals = sample_catalog().deals(items, true, []) + [Deal { offer: tea_offer, coupon: Code("a") }]
-
-  var sale = Sale(items, deals, Card("hana"), 100)
+  deals = member_deals(items) + [Deal { offer: tea_offer, coupon: Code("a") }]
+  var sale = hanas_sale(items, deals)
   expect sale.coupons().is_empty()
   expect give_back(edit sale, "salmon").yen == 100  // The tuna and the tea cost 290.
 }
@@ -125,10 +127,7 @@ test "a faulty return gives a coupon back if the kept items were paid for before
 }
 
 test "a faulty return gives no coupon back while the kept items cost more than was paid" {
-  var items = items_of("salmon salmon salmon pudding")
-  items[3].price = 50  // The coupon makes it free.
-  var sale =
-    Sale(items, sample_catalog().deals(items, true, dessert_coupons("a")), Card("hana"), 100)
+  var sale = sell_salmon_and_free_pudding()
   expect give_back(edit sale, "salmon pudding", :faulty) is Refund { yen: 117, coupons: [], .. }
   expect give_back(edit sale, "salmon", :faulty) is Refund { yen: 117, coupons: [_], .. }
 }
@@ -168,14 +167,13 @@ test "whatever a fault gave, a bag still gets its price, and a coupon comes back
 
 test "an older sale keeps its bill, and its returns get the lowest" {
   items = items_of("salmon salmon salmon barley-tea bag")
-  var sale = older_sale(items, sample_catalog().deals(items, true, []), Card("hana"), 100)
+  var sale = older_sale(items, member_deals(items), Card("hana"), 100)
   receipt = reply.receipt(sale)
   expect receipt.rows[0] == "BUNDLE 1 offer=lunch-set saving=80"
   expect receipt.fields == ["total=573", "refunded=0", "points=5"]
 
   sold = copy sale
-  id = TransactionId { register: Register("east"), number: Number("2") }
-  expect reply.quote(sold, sale.take_back(id, [Sku("bag")])).fields
+  expect reply.quote(sold, sale.take_back(id_of("2"), [Sku("bag")])).fields
     == ["kept=460", "refund=113", "points=-1"]
   expect sale.bill == sold.bill and sale.carries_on(sold)
 }

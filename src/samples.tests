@@ -1,8 +1,10 @@
-// The sample catalog, for the other tests.
+// The sample catalog, and sales that are made from it, for the other tests.
 import json
 import ./catalog { Catalog, CatalogFile, Coupon }
-import ./names { Code, OfferId, Sku }
+import ./names { Card, Code, Number, OfferId, Register, Sku, TransactionId }
 import ./offers { Item, Price }
+import ./pricing { Deal }
+import ./sales { Sale }
 
 pub const catalog_json: [u8] = embed "../catalog.json"
 
@@ -27,4 +29,21 @@ pub fn items_of(skus: Str) -> List<Item> {
 
 pub fn dessert_coupons(codes: Str) -> List<Coupon> {
   codes.words().map(code => Coupon { code: Code(code), offer: OfferId("dessert-coupon") })
+}
+
+// What a member is entitled to on these items, if she shows these dessert coupons.
+pub fn member_deals(items: [Item], coupons: Str = "") -> List<Deal> {
+  sample_catalog().deals(items, true, dessert_coupons(coupons))
+}
+
+pub fn hanas_sale(items: [Item], deals: [Deal]) -> Sale { Sale(items, deals, Card("hana"), 100) }
+
+// Sells hana these products, at the sample catalog's prices.
+pub fn sell(skus: Str, coupons: Str = "") -> Sale {
+  items = items_of(skus)
+  hanas_sale(items, member_deals(items, coupons))
+}
+
+pub fn id_of(number: Str) -> TransactionId {
+  TransactionId { register: Register("east"), number: Number(number) }
 }

@@ -1,17 +1,8 @@
 // These tests break each of the store's rules on purpose, which the commands never do. The last one
 // checks that the rules refuse nothing that the commands do.
-import ./names { Number, Register, Sku }
+import ./names { Sku }
 import ./sales { Reason, Redemption }
-import ./samples { dessert_coupons, items_of, sample_catalog }
-
-fn id_of(number: Str) -> TransactionId {
-  TransactionId { register: Register("east"), number: Number(number) }
-}
-
-fn pudding_sale(coupons: Str) -> Sale {
-  items = items_of("pudding")
-  Sale(items, sample_catalog().deals(items, true, dessert_coupons(coupons)), Card("hana"), 100)
-}
+import ./samples { dessert_coupons, id_of, items_of, member_deals, sample_catalog, sell }
 
 // Returns whether the rules allow this edit, after sale 1 has spent the coupon a but not b.
 fn is_allowed<E>(make_edit: fn(edit State) fails E) -> Bool {
@@ -19,7 +10,7 @@ fn is_allowed<E>(make_edit: fn(edit State) fails E) -> Bool {
   for card in ["hana", "ken"] { before.enroll(Card(card)) }
   for coupon in dessert_coupons("a b") { before.issue(coupon.code, Card("hana"), coupon.offer) }
 
-  before.record_sale(id_of("1"), pudding_sale("a"))
+  before.record_sale(id_of("1"), sell("pudding", coupons: "a"))
 
   var after = copy before, tx = saved_state.fake_tx("", Moment.epoch())
   make_edit(edit after)
@@ -28,7 +19,7 @@ fn is_allowed<E>(make_edit: fn(edit State) fails E) -> Bool {
 }
 
 test "a coupon can't be spent without a sale, or freed while its sale uses it" {
-  expect is_allowed(state => state.record_sale(id_of("2"), pudding_sale("b")))
+  expect is_allowed(state => state.record_sale(id_of("2"), sell("pudding", coupons: "b")))
   expect not is_allowed(state => state.set_spent_on([Code("b")], id_of("1")))
   expect not is_allowed(state => state.set_spent_on([Code("b")], id_of("2")))
   expect not is_allowed(state => state.set_spent_on([Code("a")], none))
@@ -37,7 +28,7 @@ test "a coupon can't be spent without a sale, or freed while its sale uses it" {
 test "a second sale can't use a spent coupon" {
   takes_it_over = each(false, true)
   expect not is_allowed(state => {
-    state.sales.insert(id_of("2"), pudding_sale("a"))
+    state.sales.insert(id_of("2"), sell("pudding", coupons: "a"))
     state.adjust_balance(Card("hana"), 1)
     if takes_it_over { state.set_spent_on([Code("a")], id_of("2")) }
   })
@@ -47,7 +38,7 @@ test "a sale can't spend a coupon that isn't its member's" {
   buyer = each("hana", "ken", "")
   member = Card.of(buyer)
   items = items_of("pudding")
-  sale = Sale(items, sample_catalog().deals(items, true, dessert_coupons("b")), member, 1_000)
+  sale = Sale(items, member_deals(items, "b"), member, 1_000)
   is_sale_allowed = is_allowed(state => {
     state.sales.insert(id_of("2"), sale)
     state.set_spent_on([Code("b")], id_of("2"))
@@ -93,7 +84,7 @@ test "points can't move without a sale" {
 test "points can't go to the wrong member, or pass from one to another" {
   earner = each("hana", "ken")
   is_sale_allowed = is_allowed(state => {
-    state.sales.insert(id_of("2"), pudding_sale(""))
+    state.sales.insert(id_of("2"), sell("pudding"))
     state.adjust_balance(Card(earner), 2)
   })
 
@@ -107,7 +98,7 @@ test "points can't go to the wrong member, or pass from one to another" {
 
 // Hana has 1 point. This sale earns her 2 more, which can't pay for it.
 fn pudding_sale_for_points(points: Size) -> Sale {
-  var sale = pudding_sale("")
+  var sale = sell("pudding")
   sale.redeem(:exactly(points), points)
   sale
 }
@@ -131,7 +122,7 @@ test "a sale can't redeem points without taking them" {
 
 test "a sale can't be replaced" {
   expect not is_allowed(state => {
-    state.sales.put(id_of("1"), pudding_sale(""))
+    state.sales.put(id_of("1"), sell("pudding"))
     state.set_spent_on([Code("a")], none)
     state.adjust_balance(Card("hana"), 1)
   })
@@ -146,7 +137,7 @@ test "a sale can't be removed, even with its coupon and points" {
 }
 
 test "a refund can't be forgotten" {
-  var refunded = State {}, forgotten = State {}, sale = pudding_sale("")
+  var refunded = State {}, forgotten = State {}, sale = sell("pudding")
   forgotten.sales.insert(id_of("1"), sale)
   _ = sale.take_back(id_of("2"), [Sku("pudding")])
   refunded.sales.insert(id_of("1"), sale)
