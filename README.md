@@ -1,17 +1,22 @@
 # Loyalty checkout dialogue
-A TCP server that leads a convenience store register through scanning, member offers and payment,
-and works out refunds when bundled items come back. Members, coupons and sales are saved on disk.
+This is a TCP server for a convenience store chain's registers. It leads a register through scanning,
+member offers and payment, and works out fair refunds when bundled items come back. It saves the
+members, their coupons and their sales on disk.
 
 ## Running it
-Build it with `stet build`, and then:
+Build it with `stet build`, and then start it from the project's folder:
 
     export REGISTER_TOKENS=shibuya-1:sample-register-token OFFICE_TOKENS=office:sample-office-token
     tmp/main --listen 127.0.0.1:7400 --catalog catalog.json --data data
 
-Each variable holds `name:token` pairs, separated by commas. Use long random tokens, and a private
-network or a tunnel, since connections aren't encrypted. Give each register a name of its own. After
-the first run, set `DATA_THERE=1`, so that a missing data folder stops the server from starting.
-Otherwise it starts with no members, coupons or sales.
+Each variable holds `name:token` pairs, separated by commas. Give each register a name of its own.
+Use long random tokens, and a private network or a tunnel, since connections aren't encrypted.
+
+After the first run, set `DATA_THERE=1`, so that a missing data folder stops the server from starting.
+Otherwise it starts with no members, coupons or sales. To stop the server, send it SIGTERM.
+
+## A sale and a return
+This example begins with a new data folder.
 
 Connect with a tool such as `nc 127.0.0.1 7400`, and send the lines marked `>`. First the head office
 enrolls a member, and gives her a coupon:
@@ -81,6 +86,172 @@ Next time, she pays for part of a rice ball with her 5 points.
     > PAY 200
     OK ready receipt=shibuya-1/1003 change=55 redeemed=5
 
+## The protocol
+A request is one line of words. After sign-in, a line that's empty, or has only spaces and tabs, is
+skipped with no reply. A reply may begin with `BUNDLE`, `LINE` and `REFUND` rows, and ends with one of
+these lines:
+- `OK stage key=value …` accepts the request, and its stage says what may be sent next.
+- `ERR stage reason` refuses the request, and nothing has changed.
+- `BYE reason` says that the connection is closing. Any open basket or return is abandoned.
+
+| Stage | Request | What it does | Next stage |
+|-|-|-|-|
+| | `HELLO token` | Signs in | ready or office |
+| office | `ENROLL card` | Adds a member | |
+| office | `ISSUE code card offer` | Gives a member a coupon | |
+| office, ready | `POINTS card` | Shows a member's balance | |
+| office, ready | `RECEIPT register/number` | Shows a sale and its refunds | |
+| ready | `SCAN sku` | Checks a price | |
+| ready | `OPEN number` | Opens a basket | scanning |
+| scanning | `SCAN sku`, `VOID sku` | Adds or takes out one item | |
+| scanning | `MEMBER card`, then `COUPON code` | Shows the card, and any coupons | |
+| scanning | `TOTAL` | Prices the basket, and freezes it | paying |
+| paying | `REDEEM n`, `REDEEM all` | Chooses how many points to pay with | |
+| paying | `PAY yen` | Saves the sale, spends its coupons and redeemed points, and adds those earned | ready |
+| ready | `RETURN number register/number` | Begins a return against a receipt | returning |
+| ready | `RETURN number register/number faulty` | The same, with all of its items marked as faulty | returning |
+| returning | `SCAN sku`, `VOID sku` | Adds or takes out one returned item | |
+| returning | `TOTAL` | Reprices what's kept, and quotes the refund | refunding |
+| refunding | `REFUND` | Saves the return. `coupons=` lists any that are given back | ready |
+| scanning, paying, returning, refunding | `CANCEL` | Abandons the basket or return | ready |
+
+The register takes and pays out the money itself, and numbers its own sales and returns.
+
+### Reasons for `ERR`
+| Reason | What it means |
+|-|-|
+| `bad_arguments` | The command has the wrong number of arguments, or a malformed one. |
+| `out_of_turn` | The command isn't allowed at this stage. |
+| `duplicate` | That card, code or number has been used already, or the basket has that coupon. |
+| `unknown_product` | The catalog has no such product. |
+| `unknown_member` | No member has that card. |
+| `unknown_coupon` | There's no such coupon, or it's another member's. |
+| `unknown_offer` | The catalog has no such offer for coupons, or no longer has. |
+| `unknown_receipt` | No sale has been saved under that register and number. |
+| `basket_full` | The basket has 1,000 items already, or 1,000 coupons. |
+| `not_scanned` | There's no such item to void. |
+| `nothing_scanned` | There's nothing to total. |
+| `has_member` | The basket has a member already. |
+| `needs_member` | A coupon or points can only be used after `MEMBER`. |
+| `coupon_spent` | A sale has spent the coupon. If this answers `PAY`, cancel and start again. |
+| `over_total` | `REDEEM` asks for more points than the total. |
+| `not_enough_points` | The balance doesn't cover the points. If this answers `PAY`, send another `REDEEM`, and pay. |
+| `not_enough` | The payment is less than what's due. |
+| `too_much` | The change would be over 10,000 yen, the largest banknote. |
+| `not_returnable` | That item wasn't in the sale, or has been scanned or returned as often as it was bought. |
+| `stale` | Another return was saved on this sale after this one began. Cancel, and start again. |
+
+If several apply, `bad_arguments` comes first, and then `out_of_turn`. Once a sale is saved under a
+basket's number, that basket's `TOTAL`, `REDEEM` and `PAY` get `duplicate` ahead of all the rest. Next,
+`REDEEM` checks for `needs_member`, `over_total` and `not_enough_points`, in that order, and `PAY` for
+`not_enough`, `too_much`, `coupon_spent` and `not_enough_points`.
+
+### Reasons for `BYE`
+| Reason | What it means |
+|-|-|
+| `not_signed_in` | The first line wasn't `HELLO` with a good token, or the client has made too many wrong tries. |
+| `unknown_command` | The line doesn't begin with a command. A second `HELLO` gets this too. |
+| `line_too_long` | A line after sign-in was over 1,024 bytes, even if it was blank, or the first was too long for any token. |
+| `idle` | The client was silent for 15 minutes, or took over 30 seconds to send one line. |
+| `busy` | The server has no room for this connection. |
+| `shutting_down` | The server is stopping. |
+| `store_failed` | The data couldn't be read or saved, and the request may or may not have taken effect. |
+
+### When a reply is lost
+**To repeat any payment** whose `PAY` got `BYE` or no reply, take no more money, and connect again:
+1. Send the same dialogue with the same number, and go on past a `COUPON` that's refused. If the first
+   try used points, send `REDEEM n` with its `redeemed=`. End with the same `PAY`.
+2. Stop if `OPEN`, `TOTAL`, `REDEEM` or `PAY` gets `duplicate`. The first try was saved, so the customer
+   has paid. `CANCEL` any open basket, and `RECEIPT` shows the sale.
+3. Stop if one of those shows a new amount, or gets another refusal. The first try hasn't been saved,
+   and something else has changed her coupons, her points or the prices. Settle the sale with her as
+   usual, under the same number.
+
+If `REFUND` gets `BYE` or no reply, repeat its dialogue with the same number too, and with `faulty` if
+it had that word. There `duplicate` comes from `RETURN` or `REFUND`.
+
+A first try may still be on its way to disk when the second begins. So `unknown_receipt`, or an
+accepted `OPEN` or `RETURN`, doesn't show that it was lost, and it may be why `COUPON` gets
+`coupon_spent`. Keep the same number until `PAY` or `REFUND` is accepted, or it's called a duplicate.
+
+## Prices and offers
+The catalog is read at startup, and catalog.json is a sample. An offer is for `everyone`, for
+`members` or for a `coupon`. Its slots each ask for a count of items with a tag, and no product may
+fit two slots of one offer. Its reward is a `price` for them together, or an amount `off`.
+
+A guest's bill is made from the offers for everyone. A member gets the lowest of these four bills,
+and a tie goes to the earliest:
+1. The offers for everyone and for members.
+2. The offers for everyone.
+3. The offers for everyone and for members, and the coupons shown.
+4. The offers for everyone, and the coupons shown.
+
+No other order or mix is tried, so showing just some of the coupons can be cheaper than showing all.
+
+- On each bill, its offers apply in the catalog's order, each to the items that are left. An offer
+  repeats while it can be filled and saves something, but a coupon makes only one bundle. So
+  coupons don't stack with other offers.
+- A slot takes the dearest items that fit, with ties going to the first product code.
+- A bundle's saving is spread over its items in proportion to their prices.
+- `TOTAL` shows only the bill that won, and a payment spends only the coupons on it.
+
+## Points
+A member earns a point for each whole `yen_per_point` of money that she pays and hasn't had refunded.
+She can spend her points on a later sale, at one yen each. They're a way to pay and not a discount, so
+the bill and its coupons stay as they were.
+
+- `REDEEM all` chooses the lesser of the total and the balance, and never less than 0.
+- A later `REDEEM` replaces an earlier one, and `REDEEM 0` undoes it.
+- Nothing is reserved, so `PAY` checks the balance again.
+- If a sale redeems points, its `PAY` and `RECEIPT` show `redeemed=`, and its returns and `RECEIPT` show
+  `restored=`. Other sales have neither field.
+
+## Returns
+A return reprices what the customer keeps, with the prices, offers and points rate of the sale, and
+the coupons that the sale still holds. What's kept gets the lowest of the four bills, which needn't be
+the one that won at the sale. `TOTAL` shows that bill, and its price as `kept=`.
+
+The rules use three more amounts:
+- *Still paid* is what was paid in money and points, less what earlier returns gave back.
+- *Before* is the price of what was kept before this return, with the coupons that the sale then held.
+- *The nets* are the `net=` of the returned items' lines on the receipt, added up. Each item that comes
+  back, faulty or not, uses up its product's highest line that's left.
+
+### What a return is worth
+**An ordinary return** is worth what's still paid less `kept=`, and never less than 0.
+
+**A faulty return** is worth its nets, or what an ordinary return would be worth if that's more. Had the
+tea above been off, `RETURN 1002 shibuya-1/1001 faulty` would have given her 116 yen and not 60. It
+never gets more than is still paid, which can be less than its nets if an earlier return was worth
+more than its own. Its row on `RECEIPT` ends with `reason=faulty`, and no other reply shows the mark.
+Any other word in place of `faulty` gets `bad_arguments`.
+
+**An ordinary return after a faulty one** doesn't take back what the fault gave. It's worth the least of
+three amounts: before less `kept=`, its nets, and what's still paid. If the ordinary rule gives more,
+it's worth that instead.
+
+### What goes back
+**Points go back first,** until all that the sale redeemed are restored, and only the rest goes back as
+money. In a reply, `restored=` is those points, `refund=` is just the money, and `points=` is the earned
+points that the member loses. `RECEIPT` adds up the first two, as `restored=` and `refunded=`.
+
+Returning goods whose points have been spent can leave a balance below zero, as in `balance=-5`. The
+refund is the same, and the member can still shop with money. What she earns later pays it off.
+
+**A coupon goes back** once the bill for what's kept doesn't use it, provided that `kept=` is at most
+what was still paid before this return. If the sale already has a faulty return, it's enough that
+`kept=` is at most before. Until then the coupon stays spent, and may move to another kept item. A
+faulty return gives back the same coupons as an ordinary one would.
+
+## Limits
+- Names, codes and numbers have 1 to 64 letters, digits, `-` or `_`.
+- A basket holds up to 1,000 items and 1,000 coupons, and a price is at most 10,000,000 yen.
+- A full basket with coupons for 1,000 different offers that it can't fill takes seconds to total,
+  while other registers wait. It can take so long that its connection is dropped.
+- A catalog of 50,000 products and 3,000 offers takes seconds to start.
+- A basket of 1,000 items with 600 long tags each is too large to save, and gets `BYE store_failed` at
+  `PAY`.
+
 ## Backups
 **A damaged data folder may open with sales missing,** and with no warning, as when a file was cut
 short by an unfinished copy. Damage can also make a receipt unreadable, with `BYE store_failed`, and
@@ -116,137 +287,14 @@ coupons. Those sales' receipts are unknown, and their numbers are free again. Ba
 they were, coupons and points that were spent since can be spent again, and items that were refunded
 since can be refunded again.
 
-## The protocol
-A request is one line of words. A reply may begin with `BUNDLE`, `LINE` and `REFUND` rows, and ends
-with one of these lines:
-- `OK stage key=value …`, where the stage says what may be sent next.
-- `ERR stage reason`. Nothing has changed, and src/refusal.stet lists the reasons.
-- `BYE reason`. The connection is closing, as it does after a wrong token, an unknown command or 15
-  silent minutes. Any open basket or return is abandoned.
+## Older builds and their data
+Data from older builds opens as it is. Saved bills and refunds don't change, and returns from before
+there were faulty ones count as ordinary. New returns on those sales follow today's rules, so on a sale
+from before the four bills, the first may also refund what the card had cost. Once points have been
+redeemed or a faulty return has been saved, a build from before that feature can't open the folder.
 
-After sign-in, a line that's empty, or has only spaces and tabs, is skipped with no reply.
-
-| Stage | Request | What it does | Next stage |
-|-|-|-|-|
-| | `HELLO token` | Signs in | ready or office |
-| office | `ENROLL card` | Adds a member | |
-| office | `ISSUE code card offer` | Gives a member a coupon | |
-| office, ready | `POINTS card` | Shows a member's balance | |
-| office, ready | `RECEIPT register/number` | Shows a sale and its refunds | |
-| ready | `SCAN sku` | Checks a price | |
-| ready | `OPEN number` | Opens a basket | scanning |
-| scanning | `SCAN sku`, `VOID sku` | Adds or takes out one item | |
-| scanning | `MEMBER card`, then `COUPON code` | Shows the card, and any coupons | |
-| scanning | `TOTAL` | Prices the basket, and freezes it | paying |
-| paying | `REDEEM n`, `REDEEM all` | Chooses how many points to pay with | |
-| paying | `PAY yen` | Saves the sale, spends its coupons and redeemed points, and adds those earned | ready |
-| ready | `RETURN number register/number` | Begins a return against a receipt | returning |
-| ready | `RETURN number register/number faulty` | The same, with all of its items marked as faulty | returning |
-| returning | `SCAN sku`, `VOID sku` | Adds or takes out one returned item | |
-| returning | `TOTAL` | Reprices what's kept, and quotes the refund | refunding |
-| refunding | `REFUND` | Saves the return. `coupons=` lists any that are given back | ready |
-| scanning, paying, returning, refunding | `CANCEL` | Abandons the basket or return | ready |
-
-The register takes and pays out the money itself, and numbers its own sales and returns. If another
-register gets in first, `PAY` is refused with `coupon_spent` or `REFUND` with `stale`. Then cancel,
-and start again. If `PAY` is refused with `not_enough_points`, send another `REDEEM`, and pay.
-
-`PAY` gets `not_enough` if it's less than what's due, and `too_much` if its change would be over 10,000
-yen, the largest banknote. Both come before `coupon_spent`.
-
-Once a sale is saved under a basket's number, that basket's `TOTAL`, `REDEEM` and `PAY` get
-`duplicate`, ahead of every refusal but `bad_arguments` and `out_of_turn`. Its stage stays the same.
-
-**To repeat any payment** whose `PAY` got `BYE` or no reply, take no more money, and connect again:
-1. Send the same dialogue with the same number, and go on past a `COUPON` that's refused. If the first
-   try used points, send `REDEEM n` with its `redeemed=`. End with the same `PAY`.
-2. Stop if `OPEN`, `TOTAL`, `REDEEM` or `PAY` gets `duplicate`. The first try was saved, so the customer
-   has paid. `CANCEL` any open basket, and `RECEIPT` shows the sale.
-3. Stop if one of those shows a new amount, or gets another refusal. The first try hasn't been saved,
-   and something else has changed her coupons, her points or the prices. Settle the sale with her as
-   usual, under the same number.
-
-If `REFUND` gets `BYE` or no reply, repeat its dialogue with the same number too. There `duplicate`
-comes from `RETURN` or `REFUND`.
-
-A first try may still be on its way to disk when the second begins. So `unknown_receipt`, or an
-accepted `OPEN` or `RETURN`, doesn't show that it was lost, and it may be why `COUPON` gets
-`coupon_spent`. Keep the same number until `PAY` or `REFUND` is accepted, or it's called a duplicate.
-
-Names, codes and numbers have 1 to 64 letters, digits, `-` or `_`. A basket holds up to 1,000 items
-and 1,000 coupons, and a price is at most 10,000,000 yen.
-
-## Prices and refunds
-The catalog is read at startup, and catalog.json is a sample. An offer is for `everyone`, for
-`members` or for a `coupon`. Its slots each ask for a count of items with a tag, and no product may
-fit two slots of one offer. Its reward is a `price` for them together, or an amount `off`.
-
-A guest's bill is made from the offers for everyone. A member gets the lowest of these four bills,
-and a tie goes to the earliest:
-1. The offers for everyone and for members.
-2. The offers for everyone.
-3. The offers for everyone and for members, and the coupons shown.
-4. The offers for everyone, and the coupons shown.
-
-No other order or mix is tried, so showing just some of the coupons can be cheaper than showing all.
-
-- On each bill, its offers apply in the catalog's order, each to the items that are left. An offer
-  repeats while it can be filled and saves something, but a coupon makes only one bundle.
-- A slot takes the dearest items that fit, with ties going to the first product code.
-- A bundle's saving is spread over its items in proportion to their prices.
-- `TOTAL` shows only the bill that won, and a payment spends only the coupons on it.
-- An ordinary refund is what the customer has paid so far, less the price of what they keep, and
-  never below 0. It uses the prices, offers and points rate of the sale. After a faulty return it can
-  be more, and coupons can come back sooner, as the next section says.
-- What's kept gets the lowest of the four bills too, with the coupons that the sale still holds.
-  That needn't be the bill that won at the sale.
-- A coupon is given back once that bill doesn't use it, unless the bill is more than was paid.
-- A sale earns a member a point for each whole `yen_per_point` of money that hasn't been refunded.
-
-## Faulty items
-A faulty return is worth the `net=` of its items' lines on the receipt, added up, or what an ordinary
-return of them is worth if that's more. Had the tea above been off, `RETURN 1002 shibuya-1/1001 faulty`
-would have given her 116 yen and not 60.
-
-- Each item that comes back, faulty or not, uses up its product's highest line that's left.
-- A faulty return never gets more than is still paid. That can be less than its lines show, if an
-  earlier return was worth more than its own.
-- Its value goes back as any other does, and it gives back the coupons that an ordinary one would.
-  `TOTAL`'s rows and `kept=` still show what's kept, repriced.
-- Its row on `RECEIPT` ends with `reason=faulty`. No other reply shows the mark.
-- Any other word in place of `faulty` is `bad_arguments`. Both kinds of return share their numbers,
-  so send the word again when you repeat a faulty return that got no reply.
-
-Once a sale has a faulty return, its later returns don't take back what the fault gave. Here "before"
-is the price of what's kept before the return, with the coupons that the sale then holds.
-
-- An ordinary return is worth the least of three amounts: before less its `kept=`, its lines' nets,
-  and what's still paid. If what's still paid less its `kept=` is more, it's worth that instead.
-- Either kind gives back the coupons that the bill for what's kept doesn't use, provided that `kept=`
-  is at most the greater of before and what's still paid.
-
-These rules go for sales that are already saved, though their saved refunds don't change, and returns
-from before there were faulty ones count as ordinary. Once a faulty return has been saved, a build
-from before them can't open the folder.
-
-## Paying with points
-A point is worth one yen. Points are a way to pay, so the bill and its coupons stay as they were.
-
-- `REDEEM all` is the lesser of the total and the balance, and never below 0. A later `REDEEM`
-  replaces an earlier one, and `REDEEM 0` undoes it. Nothing is reserved until `PAY`.
-- `REDEEM`'s refusals, first to last, are `bad_arguments`, `duplicate`, `needs_member`, `over_total`
-  and `not_enough_points`. `PAY` checks the balance again, after its other refusals.
-- A return counts points as payment, and gives them back first. `restored=` is those points,
-  `refund=` is just the money, and `points=` is the earned points that the member loses.
-- `RECEIPT` ends with `redeemed=` and all that's been `restored=`, and `refunded=` is just the money.
-  A sale that redeems no points has neither field, on its payment, returns or receipt.
-- Returning goods whose points have been spent can leave a balance below zero, as in `balance=-5`.
-  The refund is the same, and what the member earns later pays it off.
-
-Data from before `REDEEM` opens as it is. But once points have been redeemed, an older build can't
-open the folder.
-
-NOTES.md has the rules that must always hold, and the owner's decisions.
+This is only tested. test/older_data.py opens real folders from three older builds, but a sale from
+before the four bills is only imitated, in a test.
 
 ## What's proved
 **Which bill wins**
@@ -351,12 +399,9 @@ NOTES.md has the rules that must always hold, and the owner's decisions.
 ### Only tested
 - Every row of a bill, each refund and each coupon's code are compared with a plain model, over
   generated catalogs. That covers the order of a bundle's lines, and which of them gets an odd yen.
-- Sales from before there were four bills are tested by building one as the older program did, and
-  not from a data folder that it wrote. test/run.py opens real folders from before `REDEEM`, from
-  before faulty returns, and from before the rules on the returns that follow one.
 - Simulations cover races between registers, and that confirmed payments and refunds survive crashes
   and disk faults.
-- test/run.py runs this page's commands for backups, on whole, cut and altered ones.
-- test/run.py runs the built server with the largest baskets, 50 registers at once and a kill. It
+- test/backups.py runs this page's commands for backups, on whole, cut and altered ones.
+- test/largest.py runs the built server with the largest baskets, 50 registers at once and a kill. It
   also checks that, with its catalog, a full basket totals in under a second, even with 1,000 used
   or spare coupons, and that a faulty return of one does too, as does a return after that.

@@ -1,4 +1,5 @@
-// Why a request was refused. The client is sent the case's name, and nothing has changed.
+// Why a request was refused. The client is sent the case's name, and nothing has changed. README.md
+// lists these for those who write a register.
 pub type Refusal =
   | bad_arguments  // The command has the wrong number of arguments, or a malformed one.
   | out_of_turn    // The command isn't allowed at this stage, or from this kind of client.

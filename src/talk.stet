@@ -21,7 +21,7 @@ pub const options: listener.Options = listener.Options {
   memory_per_connection: 64 << 10,
 }
 
-// Why the server is closing a connection.
+// Why the server is closing a connection. README.md lists these, and those in `send_goodbye`.
 type Goodbye =
   | not_signed_in    // The first line wasn't HELLO with a valid token.
   | unknown_command  // The client may be speaking another protocol, so its later lines mustn't run.
