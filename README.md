@@ -296,112 +296,61 @@ redeemed or a faulty return has been saved, a build from before that feature can
 This is only tested. test/older_data.py opens real folders from three older builds, but a sale from
 before the four bills is only imitated, in a test.
 
-## What's proved
-**Which bill wins**
-- A basket gets the lowest of the four bills, and the earliest of any that tie. So does what's kept
-  after a return, from the offers saved with the sale and the coupons that it still holds. That
-  those are all of the offers that the customer was entitled to is only tested.
-- With a card, a basket's total is never more than a guest's for the same items.
-- With coupons, a basket's total is either lower than with none, or it has the very same bill and
-  spends no coupon.
+## What's proved, and what's only tested
+`stet prove` proves the claims in the code, and `stet test --scripts` runs the tests. NOTES.md has the
+rules that must always hold.
 
-**Bills,** whichever wins
-- Pricing puts each item on exactly one line, so none counts toward two bundles.
-- A bill's lines add up to its total in whole yen, and the total is never over the shelf prices.
-- Each bundle has the items that its offer's slots ask for, and exactly that offer's saving. Each
-  line's share is less than a yen from its exact proportion.
-- The offers that a bill is made from apply in the catalog's order. Each takes the dearest items that
-  fit, and repeats for as long as it can save something, except that a coupon makes one bundle at
-  most. The same goes for repricing what's kept.
-- A guest gets only the offers for everyone. A member's four bills are each made from just the offers
-  that are listed above, so she gets a coupon's offer only by showing its coupon.
-- A member's sale earns a point for each whole `yen_per_point` that's paid in money, at the
-  catalog's rate.
-- `VOID` takes out one of the named product, from a basket or a return, and changes nothing else.
+### Proved
+- **Bills.** Each item is on exactly one line. The lines add up to the total, which is never over the
+  shelf prices. Each bundle has its offer's items and saving, and each line's share is less than a yen
+  from its exact proportion. Offers apply in the order and the way that's described above.
+- **Which bill wins.** A basket gets the lowest of its four bills, and the earliest of any that tie.
+  With a card, nobody pays more than a guest would. Coupons either lower the total, or leave the same
+  bill and aren't spent. A sale spends only the coupons that gave a discount.
+- **Returns.** What's kept gets the lowest bill from the offers that were saved with the sale. A
+  return's value, its split into points and money, and its coupons follow the rules above, whatever
+  the member's balance. No item comes back more often than it was bought.
+- **Refunds.** A sale's returns never give back more money or points than were paid. Returning
+  everything gives back all of both, and every coupon. Marking a return as faulty never lowers its
+  money or its restored points, and costs at most one more earned point for each extra yen. A later
+  return may still get less because of the mark.
+- **The dialogue.** A register saves nothing except by `PAY` or `REFUND`, so an abandoned basket uses
+  up no coupon or point. After a total, only `REDEEM` changes the sale, and only in how it's paid. A
+  refused request leaves the basket or return as it was. A register stays that register, and never
+  enrolls a member or issues a coupon.
+- **Payments.** `PAY` saves the sale that was shown, only for enough money, and gives the right
+  change, which is never over 10,000 yen. `REFUND` gives what was quoted. Neither is confirmed until
+  the store has taken it. A basket is shown no total, amount due or change unless the store has just
+  found no sale under its number.
+- **Coupons.** A coupon is spent on one sale at a time, which is its owner's. Looking one up for a
+  member gives the same answer whatever coupons others have. That doesn't cover timing, or `RECEIPT`,
+  which shows any register the codes that a sale spent.
+- **Points.** A member's balance is what her sales still earn, less the points that she has redeemed
+  and not had back. No payment takes it below zero, or further below.
+- **History.** A sale is never removed, its bill and earlier refunds never change, and no return's
+  number is recorded on it twice.
 
-**Refunds**
-- An ordinary return gives back what's still paid in money and points, less the price of what's
-  kept, and never below 0. After a faulty return, it gives the least of the three amounts above, if
-  that's more.
-- A faulty return gives back its lines' nets, up to what's still paid, or an ordinary return's value
-  if that's more. Each item that comes back, faulty or not, uses up its product's highest line
-  that's left.
-- Marking a return as faulty never lowers the money or the redeemed points that it gives back, and
-  changes neither its coupons nor the bill for what's kept. It can cost more earned points, but at
-  most one for each extra yen. A later return may still get less because of the mark.
-- No money goes back until all of the redeemed points have.
-- A sale's returns never give back more money than was paid, or more points than were redeemed. They
-  give back all of both once nothing is kept.
-- A member's balance never changes a refund, or gets one refused.
-- No item can come back more often than it was bought. After a return, the customer has paid no more
-  than the shelf prices of what they keep.
-- A sale spends only the coupons that gave a discount. A return gives one back if no kept item uses
-  it and what was still paid before that return covers the kept items. After a faulty return, it's
-  enough that their price hasn't risen. No coupon comes back otherwise, and returning everything
-  gives them all back.
-
-**The dialogue**
-- A register saves nothing except by `PAY` on a total or `REFUND` on a quote, so an abandoned basket
-  uses up no coupon or point. After a total, nothing changes the basket until it's paid or canceled.
-- `REDEEM` changes only how much of the total is paid in points. Given a request and a balance, the
-  points are chosen or refused as described above. That these are the register's request and the
-  member's own balance, and that a guest gets `needs_member`, are only tested.
-- `PAY` saves the sale that `TOTAL` showed, with the points that `REDEEM` last showed. It does so
-  only for enough money to cover the rest, and gives the right change, which is never over 10,000
-  yen. `REFUND` gives the yen, points and coupons that `TOTAL` quoted. Neither is confirmed until the
-  store has taken it.
-- A basket's `TOTAL`, `REDEEM` and `PAY`, when they're in turn, show no amount and give no refusal but
-  `duplicate`, unless they've just found no sale under its number. `REDEEM` reads the balance at that
-  same moment. That the store shows them every sale that it has saved is only tested.
-- A refused request leaves the stage, and any basket, choice of points or return, as it was.
-- A connection that's signed in as a register stays that register, and never enrolls a member or
-  issues a coupon.
-- Looking up a coupon for a member gives the same answer whatever coupons other members have. This
-  doesn't cover timing, or `RECEIPT`, which shows any register the codes that a sale spent.
-
-**Saved data,** for every change that the server can make
-- A coupon is spent on one sale at a time, and that sale is its owner's. Its owner and offer never
-  change.
-- Each member's balance is what their own sales still earn, less the points that they've redeemed
-  and not had back.
-- A sale redeems only points that its member had before it. No payment takes a balance below zero,
-  or further below.
-- A sale is never removed, and its bill, member, redeemed points, points rate and earlier refunds
-  never change. Its kept items and spent coupons only shrink, and no return's number is recorded on
-  it twice.
-
-### Where the proofs stop
-- They're about parsed commands, and about the bills and refunds that replies are made from. Reading
-  a line, skipping a blank one, writing a reply's text, signing in and reading the catalog's JSON are
-  only tested.
-- It's only tested that a command acts on the product, card, coupon, number or receipt that it
-  names, and that the word `faulty` marks the return.
-- A server that refused every request would keep many of these rules. The exact grounds for refusal
-  are proved for making a total or a quote, looking up a coupon, choosing points, and recording a
-  sale or a return. That whole dialogues go through is only tested.
-- The order of offers needs no product to fit two slots of one offer. That's proved of every catalog
-  that's accepted and every basket that's totaled, and a return keeps it true. Nothing checks it
-  again when a sale is read from disk.
-- The rules on coupons and balances are proved from an empty store onward. Nothing audits a data
-  folder that an older build wrote, or that was changed from outside.
-- The proofs trust the store to run changes one at a time, keep what they save and undo one that
-  fails. They say nothing about a request that panics. It's only tested that the server asks the
-  store to undo refused changes, and no others.
+The proofs are about parsed commands, and say nothing about a request that panics. They trust the store
+to run changes one at a time, keep what they save and undo one that fails. They also trust what it reads
+back: the rules on coupons and balances are proved from an empty store onward, and the order of offers
+from a catalog that was accepted. Nothing audits a data folder, and the owner wants no audit.
 
 ### Checked at run time
-- The store also checks each change against the rules on saved data, for the rows that it edits, and
-  saves nothing if one is broken. It's proved that the server's changes pass all of these checks but
-  one. That they pass the check on balances is only tested, on generated sales and returns.
-- Each line is checked, as it's made, not to be below zero.
-- `REDEEM` checks that its sale has no returns yet.
-- A faulty return, and any return after one, checks that each of its items has a line left.
+The store checks each change against the rules on coupons, points and history, and saves nothing if one
+is broken. That the server's changes pass is proved, except for the check on balances, where the owner
+is content with tests. Each line is also checked not to be below zero, a sale to have no returns at
+`REDEEM`, and each returned item to have a line left when its nets are needed.
 
 ### Only tested
+- Reading lines, signing in, reading the catalog's JSON and writing replies are only tested. So is that
+  a command acts on what it names, for the right member, and that `faulty` marks a return.
+- A server that refused every request would keep many of the proved rules. That whole dialogues go
+  through is only tested, as is that the server has the store undo just the refused changes.
 - Every row of a bill, each refund and each coupon's code are compared with a plain model, over
-  generated catalogs. That covers the order of a bundle's lines, and which of them gets an odd yen.
-- Simulations cover races between registers, and that confirmed payments and refunds survive crashes
-  and disk faults.
-- test/backups.py runs this page's commands for backups, on whole, cut and altered ones.
-- test/largest.py runs the built server with the largest baskets, 50 registers at once and a kill. It
-  also checks that, with its catalog, a full basket totals in under a second, even with 1,000 used
-  or spare coupons, and that a faulty return of one does too, as does a return after that.
+  generated catalogs. That covers which line gets an odd yen, and that a sale is saved with all of the
+  offers that its returns need.
+- Simulations cover races between registers, that a repeat finds its saved sale, and that confirmed
+  payments and refunds survive crashes and disk faults.
+- The scripts in test/ run the built server with this page's example and backup commands, the largest
+  baskets, 50 registers at once and a kill. With their catalog, a full basket or return totals in
+  under a second, even with 1,000 coupons.
