@@ -246,7 +246,7 @@ test "a sale and its returns agree with the model" (
       if repriced.total <= max(before, paid_before) { coupons = repriced.coupons }
     }
 
-    // NOTES.md's rule 5 is why this stops at 0.
+    // This stops at 0, since nobody gets back more than they paid.
     if reasons[visit] is :faulty { paid = min(paid, max(paid_before - nets, 0)) }
 
     id = TransactionId { register: Register("east"), number: Number("{visit}") }
